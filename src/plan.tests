@@ -1,0 +1,63 @@
+const two_settings = `"settings": {"browser": ["Edge", "Safari"], "account": ["guest", "admin"]}`
+
+fn plan_with(rules: Str) -> Text { "\{{two_settings}, {rules}}" }
+
+// Returns why a plan is refused, or none if it's accepted.
+fn refusal(source: Str) -> Text? {
+  _ = Plan.read(source) catch e { return e.message }
+  none
+}
+
+test "names become positions, in whatever order they're written" {
+  source = plan_with(
+    `"forbidden": [{"account": "admin", "browser": "Edge"}],`
+      + `"required": [{"account": "guest", "browser": "Safari"}]`
+  )
+
+  expect Plan.read(source) == Plan {
+    settings: [
+      Setting { name: "browser", values: ["Edge", "Safari"] },
+      Setting { name: "account", values: ["guest", "admin"] },
+    ],
+    forbidden: [[Choice { setting: 1, value: 1 }, Choice { setting: 0, value: 0 }]],
+    required: [[1, 0]],
+  }
+}
+
+test "a plan needs no rules" { expect refusal("\{{two_settings}}") is none }
+
+test "settings that can't be paired are refused" {
+  expect refusal(`{"settings": {"a": ["x"]}}`) == "it takes two settings to make a pair"
+  expect refusal(`{"settings": {"a": ["x"], "b": []}}`) == `"b" has no values`
+  expect refusal(`{"settings": {"a": ["x", "x"], "b": ["x"]}}`) == `"a" lists "x" twice`
+}
+
+test "a slip in a forbidden combination is refused, and not ignored" {
+  expect refusal(plan_with(`"forbidden": [{}]`)) == "forbidden combination 1 is empty"
+  expect refusal(plan_with(`"forbidden": [{"browser": "Edge"}, {"Browser": "Edge"}]`))
+    == `forbidden combination 2: there's no setting "Browser"`
+  expect refusal(plan_with(`"forbidden": [{"browser": "guest"}]`))
+    == `forbidden combination 1: "browser" has no value "guest"`
+}
+
+test "a misspelled or repeated name is refused" {
+  rules = each(
+    `"forbiden": [{"browser": "Edge"}]`,
+    `"forbidden": [{"browser": "Edge"}], "forbidden": []`,
+    `"forbidden": [{"browser": "Edge", "browser": "Safari"}]`,
+  )
+
+  expect refusal(plan_with(rules)) is not none
+}
+
+test "a required case has to be whole and allowed" {
+  expect refusal(plan_with(`"required": [{"browser": "Edge"}]`))
+    == `required case 1 has no value for "account"`
+
+  clash = plan_with(
+    `"forbidden": [{"browser": "Safari"}, {"account": "admin"}],`
+      + `"required": [{"browser": "Edge", "account": "admin"}]`
+  )
+
+  expect refusal(clash) == "required case 1 has forbidden combination 2"
+}
