@@ -1,0 +1,2 @@
+# The old generator needs no packages.
+# files: legacy/old_pairwise.py

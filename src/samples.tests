@@ -1,0 +1,16 @@
+// Plans for the other tests.
+import ./plan { Choice, Combination, Plan, Setting }
+
+// A plan with no rules, whose settings have these numbers of values.
+pub fn plan_of(value_counts: [Size]) -> Plan {
+  settings = List.filled_by(value_counts.size, at => Setting {
+    name: "s{at}",
+    values: List.filled_by(value_counts[at], value => "v{value}"),
+  })
+
+  Plan { settings, forbidden: [], required: [] }
+}
+
+pub fn forbid(choices: [(Size, Size)]) -> Combination {
+  choices.map(((setting, value)) => Choice { setting, value })
+}
