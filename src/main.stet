@@ -6,6 +6,8 @@ import unicode
 import ./old_generator { GeneratorError }
 import ./plan { InvalidPlan, Plan }
 import ./report
+import ./rules { Breach }
+import ./suite { Suite }
 
 // Makes a small suite of test cases that covers every allowed pair of settings.
 data Options {
@@ -16,12 +18,12 @@ Options is cli.Cli { plan as "PLAN" }
 
 fn run(options: Options) {
   plan = Plan.read(io.read(options.plan.path()))
-  cases = old_generator.generate_cases(plan)
-  if cases.is_empty() {
+  suite = Suite.from_old(plan, old_generator.generate_cases(plan))
+  if suite.cases.is_empty() {
     fail InvalidPlan { message: "every possible case is forbidden" }
   }
 
-  io.write_stdout(unicode.format_table(report.suite_table(plan, cases), []))
+  io.write_stdout(unicode.format_table(report.suite_table(suite), []))
 }
 
 fn report_error(exit_code: u8, message: Str) -> u8 {
@@ -35,6 +37,7 @@ fn main() -> u8 {
       InvalidPlan(invalid) => report_error(1, "{options.plan}: {invalid.message}")
       io.Error(failure) => report_error(2, "{failure}")
       GeneratorError(failure) => report_error(3, "the old generator failed: {failure.message}")
+      Breach(breach) => report_error(3, "the old generator's suite is wrong: {breach.message}")
     }
   }
 

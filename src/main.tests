@@ -24,7 +24,6 @@ test "the suite is printed" with scenarios {
       1     Safari   macOS
       2     Edge     Windows
       3     Edge     macOS
-      4     Safari   macOS
 
       """
   })

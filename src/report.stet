@@ -1,16 +1,16 @@
 // The tables that testers read. Each begins with a row of headings.
-import ./plan { Case, Plan }
+import ./suite { Suite }
 
 pub type Table = List<List<Text>>
 
-pub fn suite_table(plan: Plan, cases: [Case]) -> Table {
+pub fn suite_table(suite: Suite) -> Table {
   var headings: List<Text> = ["case"]
-  for setting in plan.settings { headings.push(setting.name) }
+  for setting in suite.plan.settings { headings.push(setting.name) }
 
   var rows: Table = [headings]
-  for at, case in cases {
+  for at, case in suite.cases {
     var row: List<Text> = ["{at + 1}"]
-    for setting, value in case { row.push(plan.settings[setting].values[value]) }
+    for setting, value in case { row.push(suite.plan.settings[setting].values[value]) }
     rows.push(row)
   }
 

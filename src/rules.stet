@@ -1,0 +1,103 @@
+// The promises made to the client, and the check that decides whether a list of cases keeps them.
+// The spec functions say what each promise means, and share no code with the check.
+import ./plan { Case, Choice, Plan, has_combination }
+
+pub table Breach   | message: Str {
+  not_runnable     | "a case doesn't give each setting one of its values"
+  forbidden        | "a case has a forbidden combination"
+  required_missing | "a required case is missing"
+  pair_lost        | "a pair is no longer tested"
+  grown            | "the suite has grown"
+}
+
+pub spec fn all_can_run(plan: Plan, cases: [Case]) -> Bool {
+  every case in cases {
+    case.size == plan.settings.size
+      and every setting in 0..case.size { case[setting] < plan.settings[setting].values.size }
+  }
+}
+
+pub spec fn makes_choice(case: [Size], choice: Choice) -> Bool {
+  choice.setting < case.size and case[choice.setting] == choice.value
+}
+
+pub spec fn none_is_forbidden(plan: Plan, cases: [Case]) -> Bool {
+  every case in cases {
+    every combination in plan.forbidden {
+      any choice in combination { not makes_choice(case, choice) }
+    }
+  }
+}
+
+pub spec fn keeps_required(plan: Plan, cases: [Case]) -> Bool {
+  every required in plan.required { cases.has(required) }
+}
+
+// Whatever values an old case gives these two settings, some new case gives them too.
+spec fn keeps_pairs_of(first: Int, second: Int, old_cases: [Case], cases: [Case]) -> Bool {
+  every was in old_cases {
+    any case in cases {
+      case.get(first) == was.get(first) and case.get(second) == was.get(second)
+    }
+  }
+}
+
+pub spec fn keeps_pairs(plan: Plan, old_cases: [Case], cases: [Case]) -> Bool {
+  every second in 0..plan.settings.size {
+    every first in 0..second { keeps_pairs_of(first, second, old_cases, cases) }
+  }
+}
+
+// The old cleanup left one of each different case.
+pub spec fn has_not_grown(old_cases: [Case], cases: [Case]) -> Bool {
+  cases.size <= Set.of(old_cases).size
+}
+
+// Returns the first promise that `cases` would break as a replacement for `old_cases`.
+pub fn find_breach(plan: Plan, old_cases: [Case], cases: [Case]) -> Breach? {
+  claim (result is none)
+    == (all_can_run(plan, cases)
+      and none_is_forbidden(plan, cases)
+      and keeps_required(plan, cases)
+      and keeps_pairs(plan, old_cases, cases)
+      and has_not_grown(old_cases, cases))
+
+  if not cases.all(case => can_run(plan, case)) { return :not_runnable }
+  if cases.any(case => is_forbidden(plan, case)) { return :forbidden }
+  if not plan.required.all(required => cases.has(required)) { return :required_missing }
+  if loses_a_pair(plan, old_cases, cases) { return :pair_lost }
+  if cases.size > Set.of(old_cases).size { return :grown }
+  none
+}
+
+fn can_run(plan: Plan, case: [Size]) -> Bool {
+  if case.size != plan.settings.size { return false }
+  for setting, value in case {
+    if value >= plan.settings[setting].values.size { return false }
+  }
+
+  true
+}
+
+fn is_forbidden(plan: Plan, case: [Size]) -> Bool {
+  plan.forbidden.any(combination => has_combination(case, combination))
+}
+
+fn loses_a_pair(plan: Plan, old_cases: [Case], cases: [Case]) -> Bool {
+  claim result == not keeps_pairs(plan, old_cases, cases)
+
+  for second in 0..plan.settings.size {
+    for first in 0..second {
+      if loses_a_pair_of(first, second, old_cases, cases) { return true }
+    }
+  }
+
+  false
+}
+
+fn loses_a_pair_of(first: Int, second: Int, old_cases: [Case], cases: [Case]) -> Bool {
+  claim result == not keeps_pairs_of(first, second, old_cases, cases)
+
+  tested = Set.of(cases.map(case => (case.get(first), case.get(second))))
+  old_cases.any(was => not tested.has((was.get(first), was.get(second))))
+}

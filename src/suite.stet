@@ -1,0 +1,24 @@
+// A suite that keeps every promise. Nothing is proved about the Python, so its cases are checked
+// here, and the claims say that no Suite can skip the check.
+import ./plan { Case, Plan }
+import ./rules
+
+pub type Suite {
+  pub readonly plan: Plan,
+  pub readonly old_cases: List<Case>,
+  pub readonly cases: List<Case>,
+}
+  claim rules.all_can_run(@plan, @cases)
+  claim rules.none_is_forbidden(@plan, @cases)
+  claim rules.keeps_required(@plan, @cases)
+  claim rules.keeps_pairs(@plan, @old_cases, @cases)
+  claim rules.has_not_grown(@old_cases, @cases)
+
+// Starts from the old generator's cases, with one of each. Fails if they don't follow the plan.
+pub fn Suite.from_old(plan: Plan, old_cases: List<Case>) -> Suite {
+  claim if succeeds { result.plan == plan and result.old_cases == old_cases }
+
+  cases = Set.of(old_cases).into_list()
+  if rules.find_breach(plan, old_cases, cases) is some(breach) { fail breach }
+  Suite { plan, old_cases, cases }
+}
