@@ -18,11 +18,12 @@ Options is cli.Cli { plan as "PLAN" }
 
 fn run(options: Options) {
   plan = Plan.read(io.read(options.plan.path()))
-  suite = Suite.from_old(plan, old_generator.generate_cases(plan))
+  var suite = Suite.from_old(plan, old_generator.generate_cases(plan))
   if suite.cases.is_empty() {
     fail InvalidPlan { message: "every possible case is forbidden" }
   }
 
+  suite.shrink()
   io.write_stdout(unicode.format_table(report.suite_table(suite), []))
 }
 

@@ -1,5 +1,6 @@
-// A suite that keeps every promise. Nothing is proved about the Python, so its cases are checked
-// here, and the claims say that no Suite can skip the check.
+// A suite that keeps every promise. Nothing is proved about the Python or the search, so their
+// cases are checked here, and the claims say that no Suite can skip the check.
+import ./dissolve
 import ./plan { Case, Plan }
 import ./rules
 
@@ -21,4 +22,15 @@ pub fn Suite.from_old(plan: Plan, old_cases: List<Case>) -> Suite {
   cases = Set.of(old_cases).into_list()
   if rules.find_breach(plan, old_cases, cases) is some(breach) { fail breach }
   Suite { plan, old_cases, cases }
+}
+
+pub fn Suite.shrink(edit self) {
+  claim @plan == old @plan and @old_cases == old @old_cases
+
+  smaller = dissolve.shrink(@plan, @cases)
+  if rules.find_breach(@plan, @old_cases, smaller) is some(breach) {
+    panic("the search has a bug: {breach.message}")
+  }
+
+  @cases = smaller
 }

@@ -1,3 +1,4 @@
+import ./old_generator
 import ./samples { forbid, plan_of }
 
 test "duplicates are dropped, and the order is kept" {
@@ -9,4 +10,59 @@ test "old cases that don't follow the plan are refused" {
   expect Suite.from_old(plan, [[0, 1], [0]]) fails :not_runnable
   expect Suite.from_old(plan, [[0, 1], [1, 0]]) fails :forbidden
   expect Suite.from_old(plan, [[0, 0]]) fails :required_missing
+}
+
+type Position = Int where 0 <= it <= 2
+type Picks = [Position?; 4]  // For each of four settings, a value or none.
+
+fn every_case(counts: [Size]) -> List<Case> {
+  var cases: List<Case> = [[]]
+  for count in counts {
+    cases = cases.flat_map(case => List.filled_by(count, value => case + [Size(value)]))
+  }
+
+  cases
+}
+
+// Spells out each pair, in a way that shares nothing with the check or the search.
+fn spelled_pairs(cases: [Case]) -> Set<Text> {
+  var pairs = Set<Text>()
+  for case in cases {
+    for first, x in case {
+      for second, y in case { pairs.add("{first}={x} {second}={y}") }
+    }
+  }
+
+  pairs
+}
+
+test "the old generator and the search agree with a list of every case" (
+  last_values: [Position; 4],
+  bans: List<Picks>,
+  wanted: List<u8>,
+) {
+  counts: List<Size> = last_values.map(last => last + 1)
+  var plan = plan_of(counts), allowed = every_case(counts)
+  for picks in bans {
+    var choices = List<(Size, Size)>()
+    for setting, pick in picks {
+      if pick is some(value) { choices.push((setting, value % counts[setting])) }
+    }
+
+    if choices.is_empty() { continue }  // Plan.read refuses an empty combination.
+    plan.forbidden.push(forbid(choices))
+    allowed.retain(case => choices.any(((setting, value)) => case[setting] != value))
+  }
+
+  if not allowed.is_empty() {
+    plan.required = wanted.map(n => allowed[Int(n) % allowed.size])
+  }
+
+  var suite = Suite.from_old(plan, old_generator.generate_cases(plan))
+  old_size = suite.cases.size
+  suite.shrink()
+  expect spelled_pairs(suite.cases) == spelled_pairs(allowed)
+  expect suite.cases.all(case => allowed.has(case))
+  expect plan.required.all(case => suite.cases.count(each => each == case) == 1)
+  expect suite.cases.size <= old_size
 }
