@@ -1,21 +1,43 @@
 // The search. It takes a case out, and moves the pairs that only it tested into other cases.
+//
+// A pair goes where it pushes out the least. In a spare position that's nothing, and otherwise what
+// it pushed out is moved in turn. If some pair never finds a home, the attempt is dropped.
+import random { Rng }
 import ./draft { Draft }
 import ./pairs { Pair }
 import ./plan { Case, Plan, has_combination }
 
+pub data SearchOptions {
+  effort: Size,  // How many moves may be spent on one attempt to dissolve a case.
+  seed: Int,
+}
+
+// The search ends when this many different cases in a row have refused to dissolve.
+const attempts = 3
+
+// Most moves only look at cases that have half of the pair already, which is much faster
+// and does as well. One move in this many looks at them all.
+const wide_move_odds = 10
+
 // Returns the required cases, and then what's left of the others.
-pub fn shrink(plan: Plan, cases: [Case]) -> List<Case> {
+pub fn shrink(plan: Plan, cases: [Case], options: SearchOptions) -> List<Case> {
   var draft = Draft.new(plan, cases)
-  while dissolve_one(plan, draft) is some(smaller) { draft = smaller }
+  var search = Search { plan, effort: options.effort, rng: random.new(options.seed) }
+  while search.dissolve_one(draft) is some(smaller) { draft = smaller }
 
   Set.of(plan.required).into_list() + draft.cases
 }
 
-fn dissolve_one(plan: Plan, draft: Draft) -> Draft? {
-  for at in easiest_first(draft) {
+type Search { plan: Plan, effort: Size, rng: Rng }
+
+// The case at `at` becomes `changed`.
+type Move { at: Size, changed: Case, cost: Int }
+
+fn Search.dissolve_one(edit self, draft: Draft) -> Draft? {
+  for at in easiest_first(draft).first_items(attempts) {
     var attempt = draft
     attempt.remove(at)
-    if rehome_all(plan, edit attempt) { return attempt }
+    if @rehome_all(edit attempt) { return attempt }
   }
 
   none
@@ -27,22 +49,45 @@ fn easiest_first(draft: Draft) -> List<Size> {
   List.filled_by(draft.cases.size, at => Size(at)).sorted_by(at => unique_counts[at])
 }
 
-fn rehome_all(plan: Plan, edit draft: Draft) -> Bool {
-  while not draft.homeless().is_empty() {
-    (at, changed) = find_room(plan, draft, draft.homeless().key_at(0)) else return false
-    draft.replace(at, changed)
+fn Search.rehome_all(edit self, edit draft: Draft) -> Bool {
+  // The next move leaves this case alone, or it could just undo the last one.
+  var last_edited: Size? = none
+  for _ in 0..@effort {
+    if draft.homeless().is_empty() { break }
+
+    pair = draft.homeless().key_at(@rng.below(draft.homeless().size))
+    cheapest = @cheapest_move(draft, pair, last_edited)
+    last_edited = cheapest?.at
+    move = cheapest else continue
+    draft.replace(move.at, move.changed)
+
+    // A pair that's hard to place gets heavier, until others are pushed out in its stead.
+    if move.cost >= 0 { draft.add_weight(pair) }
   }
 
-  true
+  draft.homeless().is_empty()
 }
 
-fn find_room(plan: Plan, draft: Draft, pair: Pair) -> (Size, Case)? {
+// Ties are settled at random, so that the search doesn't go round in a circle.
+fn Search.cheapest_move(edit self, draft: Draft, pair: Pair, skipped: Size?) -> Move? {
+  is_wide = @rng.below(wide_move_odds) == 0
+  var best: Move? = none, ties = 0
   for at, case in draft.cases {
+    if at == skipped or not (is_wide or has_half(case, pair)) { continue }
+
     var changed = case
     for choice in [pair.first, pair.second] { changed[choice.setting] = choice.value }
-    if plan.forbidden.any(combination => has_combination(changed, combination)) { continue }
-    if draft.has_room(at, changed) { return (at, changed) }
+    cost = draft.cost_of(at, changed)
+    if best is some(move) and cost > move.cost { continue }
+    if @plan.forbidden.any(combination => has_combination(changed, combination)) { continue }
+
+    ties = if cost == best?.cost { ties + 1 } else { 1 }
+    if @rng.below(ties) == 0 { best = Move { at, changed, cost } }
   }
 
-  none
+  best
+}
+
+fn has_half(case: [Size], pair: Pair) -> Bool {
+  case[pair.first.setting] == pair.first.value or case[pair.second.setting] == pair.second.value
 }

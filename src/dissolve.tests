@@ -1,19 +1,36 @@
+import ./old_generator { generate_cases }
 import ./samples { forbid, plan_of }
+
+const quick = SearchOptions { effort: 2000, seed: 0 }
 
 test "a case's unique pairs move into a spare position" {
   // Each case has a pair of its own, so none could simply be dropped.
   cases: List<Case> = [[0, 0, 0], [0, 1, 0], [1, 0, 1], [1, 1, 0], [0, 1, 1]]
-  expect shrink(plan_of([2, 2, 2]), cases).size == 4
+  expect shrink(plan_of([2, 2, 2]), cases, quick).size == 4
 }
 
 test "a spare position isn't used if that would be forbidden" {
   plan = Plan { ..plan_of([2, 2, 2]), forbidden: [forbid([(0, 0), (1, 0), (2, 0)])] }
   cases: List<Case> = [[0, 0, 1], [0, 1, 0], [1, 0, 0], [0, 1, 1], [1, 0, 1], [1, 1, 0]]
-  expect not shrink(plan, cases).has([0, 0, 0])
+  expect not shrink(plan, cases, quick).has([0, 0, 0])
 }
 
 test "required cases come first, once each, even if they add no pair" {
   required: List<Case> = [[1, 1, 1], [0, 0, 0], [1, 1, 0], [1, 0, 1], [0, 1, 1]]
   plan = Plan { ..plan_of([2, 2, 2]), required: required + [[1, 1, 1]] }
-  expect shrink(plan, [[0, 0, 1]] + required) == required
+  expect shrink(plan, [[0, 0, 1]] + required, quick) == required
+}
+
+// These are the smallest sizes in the published tables of covering arrays.
+test "the search reaches the best known sizes" {
+  (value_count, setting_count, best) = each((3, 4, 9), (2, 10, 6), (4, 5, 16), (3, 7, 12))
+  plan = plan_of(List.filled(setting_count, Size(value_count)))
+  expect shrink(plan, generate_cases(plan), quick).size == best
+}
+
+test "a seed always gives the same suite, and another gives another" {
+  plan = plan_of([3, 3, 3, 3, 3])
+  cases = generate_cases(plan)
+  expect shrink(plan, cases, quick) == shrink(plan, cases, quick)
+  expect shrink(plan, cases, quick) != shrink(plan, cases, SearchOptions { ..quick, seed: 1 })
 }

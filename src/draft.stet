@@ -9,9 +9,20 @@ pub type Draft {
   coverage: Coverage,
 }
 
-type Coverage { numbers: PairNumbers, counts: List<Size>, homeless: Set<Pair> = Set() }
+type Coverage {
+  numbers: PairNumbers,
+  counts: List<Size>,
+  weights: List<Size>,
+  homeless: Set<Pair> = Set(),
+}
 
 fn Coverage.count(self, pair: Pair) -> Size { @counts[@numbers.of(pair)] }
+
+// The pair's weight if exactly this many cases test it, and otherwise 0.
+fn Coverage.weight_if(self, pair: Pair, count: Size) -> Int {
+  number = @numbers.of(pair)
+  @weights[number] * Int(@counts[number] == count)
+}
 
 fn Coverage.add(edit self, pair: Pair) {
   edit count = @counts[@numbers.of(pair)]
@@ -27,7 +38,12 @@ fn Coverage.remove(edit self, pair: Pair) {
 
 pub fn Draft.new(plan: Plan, cases: [Case]) -> Draft {
   numbers = PairNumbers.new(plan.settings)
-  var coverage = Coverage { counts: List.filled(numbers.count, 0), numbers }
+  var coverage = Coverage {
+    counts: List.filled(numbers.count, 0),
+    weights: List.filled(numbers.count, 1),
+    numbers,
+  }
+
   for case in cases { each_pair_in(case, pair => coverage.add(pair)) }
 
   Draft { cases: cases.filter(case => not plan.required.has(case)), coverage }
@@ -43,11 +59,20 @@ pub fn Draft.unique_pair_count(self, at: Size) -> Int {
   total
 }
 
-// Whether the case could become `changed` and leave no pair homeless.
-pub fn Draft.has_room(self, at: Size, changed: [Size]) -> Bool {
-  var displaced = 0
-  each_changed_pair(@cases[at], changed, (gone, _) => displaced += Int(@coverage.count(gone) == 1))
-  displaced == 0
+// The weight of the pairs that would become homeless if the case became `changed`, less the weight
+// of those that would get a home.
+pub fn Draft.cost_of(self, at: Size, changed: [Size]) -> Int {
+  var cost = 0
+  each_changed_pair(@cases[at], changed, (gone, added) => {
+    cost += @coverage.weight_if(gone, count: 1) - @coverage.weight_if(added, count: 0)
+  })
+
+  cost
+}
+
+// Makes a pair costlier to leave homeless.
+pub fn Draft.add_weight(edit self, pair: Pair) {
+  @coverage.weights[@coverage.numbers.of(pair)] += 1
 }
 
 pub fn Draft.remove(edit self, at: Size) {

@@ -23,9 +23,13 @@ test "the homeless pairs are those that were tested, and no longer are" (edits: 
   }
 }
 
-test "a position is spare if other cases test all of its pairs" {
-  draft = Draft.new(plan_of([2, 2, 2]), [[0, 0, 0], [0, 1, 1], [1, 0, 1], [0, 0, 1]])
+test "a change costs the weight that it pushes out, less what it takes in" {
+  var draft = Draft.new(plan_of([2, 2, 2]), [[0, 0, 0], [0, 1, 1], [1, 0, 1], [0, 0, 1]])
   expect draft.unique_pair_count(0) == 2 and draft.unique_pair_count(3) == 0
-  expect draft.has_room(3, [1, 1, 1])
-  expect not draft.has_room(0, [1, 0, 0])
+  expect draft.cost_of(3, [0, 1, 1]) == 0  // Its middle position is spare.
+  expect draft.cost_of(0, [0, 0, 1]) == 2
+
+  draft.remove(0)
+  draft.add_weight(pair_in([0, 0, 0], 1, 2))
+  expect draft.cost_of(2, [0, 0, 0]) == -3
 }

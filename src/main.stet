@@ -1,8 +1,9 @@
-// fewer-cases PLAN
+// fewer-cases PLAN [--effort MOVES] [--seed N]
 import cli
 import io
 import system
 import unicode
+import ./dissolve { SearchOptions }
 import ./old_generator { GeneratorError }
 import ./plan { InvalidPlan, Plan }
 import ./report
@@ -11,10 +12,12 @@ import ./suite { Suite }
 
 // Makes a small suite of test cases that covers every allowed pair of settings.
 data Options {
-  plan: cli.File,  // a JSON file of settings, forbidden combinations and required cases
+  plan: cli.File,          // a JSON file of settings, forbidden combinations and required cases
+  effort: Size = 100_000,  // how many moves to try before giving up on a case
+  seed: Int = 0,           // another number gives another suite
 }
 
-Options is cli.Cli { plan as "PLAN" }
+Options is cli.Cli { plan as "PLAN", effort as "--effort MOVES" }
 
 fn run(options: Options) {
   plan = Plan.read(io.read(options.plan.path()))
@@ -23,7 +26,7 @@ fn run(options: Options) {
     fail InvalidPlan { message: "every possible case is forbidden" }
   }
 
-  suite.shrink()
+  suite.shrink(SearchOptions { effort: options.effort, seed: options.seed })
   io.write_stdout(unicode.format_table(report.suite_table(suite), []))
 }
 

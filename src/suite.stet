@@ -1,6 +1,6 @@
 // A suite that keeps every promise. Nothing is proved about the Python or the search, so their
 // cases are checked here, and the claims say that no Suite can skip the check.
-import ./dissolve
+import ./dissolve { SearchOptions }
 import ./plan { Case, Plan }
 import ./rules
 
@@ -24,10 +24,10 @@ pub fn Suite.from_old(plan: Plan, old_cases: List<Case>) -> Suite {
   Suite { plan, old_cases, cases }
 }
 
-pub fn Suite.shrink(edit self) {
+pub fn Suite.shrink(edit self, options: SearchOptions) {
   claim @plan == old @plan and @old_cases == old @old_cases
 
-  smaller = dissolve.shrink(@plan, @cases)
+  smaller = dissolve.shrink(@plan, @cases, options)
   if rules.find_breach(@plan, @old_cases, smaller) is some(breach) {
     panic("the search has a bug: {breach.message}")
   }

@@ -40,6 +40,8 @@ test "the old generator and the search agree with a list of every case" (
   last_values: [Position; 4],
   bans: List<Picks>,
   wanted: List<u8>,
+  effort: u8,
+  seed: Int,
 ) {
   counts: List<Size> = last_values.map(last => last + 1)
   var plan = plan_of(counts), allowed = every_case(counts)
@@ -60,7 +62,7 @@ test "the old generator and the search agree with a list of every case" (
 
   var suite = Suite.from_old(plan, old_generator.generate_cases(plan))
   old_size = suite.cases.size
-  suite.shrink()
+  suite.shrink(SearchOptions { effort: Int(effort), seed })
   expect spelled_pairs(suite.cases) == spelled_pairs(allowed)
   expect suite.cases.all(case => allowed.has(case))
   expect plan.required.all(case => suite.cases.count(each => each == case) == 1)
