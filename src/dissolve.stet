@@ -5,7 +5,8 @@
 import random { Rng }
 import ./draft { Draft }
 import ./pairs { Pair }
-import ./plan { Case, Plan, has_combination }
+import ./placing { Placer }
+import ./plan { Case, Plan }
 
 pub data SearchOptions {
   effort: Size,  // How many moves may be spent on one attempt to dissolve a case.
@@ -22,13 +23,18 @@ const wide_move_odds = 10
 // Returns the required cases, and then what's left of the others.
 pub fn shrink(plan: Plan, cases: [Case], options: SearchOptions) -> List<Case> {
   var draft = Draft.new(plan, cases)
-  var search = Search { plan, effort: options.effort, rng: random.new(options.seed) }
+  var search = Search {
+    placer: Placer.new(plan),
+    effort: options.effort,
+    rng: random.new(options.seed),
+  }
+
   while search.dissolve_one(draft) is some(smaller) { draft = smaller }
 
   Set.of(plan.required).into_list() + draft.cases
 }
 
-type Search { plan: Plan, effort: Size, rng: Rng }
+type Search { placer: Placer, effort: Size, rng: Rng }
 
 // The case at `at` becomes `changed`.
 type Move { at: Size, changed: Case, cost: Int }
@@ -75,11 +81,9 @@ fn Search.cheapest_move(edit self, draft: Draft, pair: Pair, skipped: Size?) -> 
   for at, case in draft.cases {
     if at == skipped or not (is_wide or has_half(case, pair)) { continue }
 
-    var changed = case
-    for choice in [pair.first, pair.second] { changed[choice.setting] = choice.value }
+    changed = @placer.with_pair(case, pair, edit @rng) else continue
     cost = draft.cost_of(at, changed)
     if best is some(move) and cost > move.cost { continue }
-    if @plan.forbidden.any(combination => has_combination(changed, combination)) { continue }
 
     ties = if cost == best?.cost { ties + 1 } else { 1 }
     if @rng.below(ties) == 0 { best = Move { at, changed, cost } }

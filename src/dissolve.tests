@@ -34,3 +34,19 @@ test "a seed always gives the same suite, and another gives another" {
   expect shrink(plan, cases, quick) == shrink(plan, cases, quick)
   expect shrink(plan, cases, quick) != shrink(plan, cases, SearchOptions { ..quick, seed: 1 })
 }
+
+test "settings that are tied together move together" {
+  // The last seven settings have to match the first seven, so this is 3^7 again.
+  var plan = plan_of(List.filled(14, Size(3)))
+  for setting in 0..7 {
+    for value in 0..3 {
+      for other in 0..3 {
+        if other != value {
+          plan.forbidden.push(forbid([(setting, value), (setting + 7, other)]))
+        }
+      }
+    }
+  }
+
+  expect shrink(plan, generate_cases(plan), quick).size == 12
+}
