@@ -29,9 +29,25 @@ pub fn shrink(plan: Plan, cases: [Case], options: SearchOptions) -> List<Case> {
     rng: random.new(options.seed),
   }
 
-  while search.dissolve_one(draft) is some(smaller) { draft = smaller }
+  fewest = fewest_besides_required(plan, cases)
+  while draft.cases.size > fewest { draft = search.dissolve_one(draft) else break }
 
   Set.of(plan.required).into_list() + draft.cases
+}
+
+// A case tests just one pair of any two settings. So each of their pairs that no required case
+// tests needs a case to itself, and searching for fewer would be a waste of time.
+fn fewest_besides_required(plan: Plan, cases: [Case]) -> Int {
+  var fewest = 0
+  for second in 0..plan.settings.size {
+    for first in 0..second {
+      var pairs = Set.of(cases.map(case => (case[first], case[second])))
+      for case in plan.required { pairs.swap_remove((case[first], case[second])) }
+      fewest = max(fewest, pairs.size)
+    }
+  }
+
+  fewest
 }
 
 type Search { placer: Placer, effort: Size, rng: Rng }
@@ -41,7 +57,7 @@ type Move { at: Size, changed: Case, cost: Int }
 
 fn Search.dissolve_one(edit self, draft: Draft) -> Draft? {
   for at in easiest_first(draft).first_items(attempts) {
-    var attempt = draft
+    var attempt = copy draft  // A failed attempt has to leave the draft as it was.
     attempt.remove(at)
     if @rehome_all(edit attempt) { return attempt }
   }

@@ -50,3 +50,17 @@ test "settings that are tied together move together" {
 
   expect shrink(plan, generate_cases(plan), quick).size == 12
 }
+
+test "the two settings with the most pairs left say how few cases there can be" {
+  required: List<Case> = [[0, 0, 0], [0, 1, 0]]
+  plan = Plan { ..plan_of([4, 2, 3]), forbidden: [forbid([(0, 3), (2, 2)])], required }
+
+  // Of 12 pairs, one is forbidden, and both required cases test the same one.
+  expect fewest_besides_required(plan, generate_cases(plan)) == 10
+}
+
+test "the search stops at the fewest, however much effort is left" {
+  plan = plan_of([3, 3, 3, 3])
+  endless = SearchOptions { effort: 1 << 48, seed: 0 }
+  expect shrink(plan, generate_cases(plan), endless).size == 9
+}
