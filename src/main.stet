@@ -27,7 +27,9 @@ fn run(options: Options) {
   }
 
   suite.shrink(SearchOptions { effort: options.effort, seed: options.seed })
-  io.write_stdout(unicode.format_table(report.suite_table(suite), []))
+  tables = [report.suite_table(suite), report.pair_table(suite)]
+  io.write_stdout(tables.map(rows => unicode.format_table(rows, [])).join("\n"))
+  io.print_error(report.summary(suite))
 }
 
 fn report_error(exit_code: u8, message: Str) -> u8 {

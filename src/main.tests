@@ -9,6 +9,8 @@ const small_plan = """
   }
   """
 
+const small_summary = "The suite has 3 cases. The old one had 3.\n"
+
 fn with_plan(plan: Str, scene: fn()) {
   scenarios.run(main, autostart: false, files: [("plan.json", plan)], scene)
 }
@@ -17,15 +19,23 @@ fn failure(exit_code: u8, message: Str) -> CommandResult {
   CommandResult { exit_code, stderr: "fewer-cases: {message}\n" }
 }
 
-test "the suite is printed" with scenarios {
-  with_plan(small_plan, () => {
-    expect run_command("plan.json").stdout == """
-      case  browser  system
-      1     Safari   macOS
-      2     Edge     Windows
-      3     Edge     macOS
+test "the suite is printed, and then where each pair is tested" with scenarios {
+  stdout = """
+    case  browser  system
+    1     Safari   macOS
+    2     Edge     Windows
+    3     Edge     macOS
 
-      """
+    setting 1  value 1  setting 2  value 2  tested in
+    browser    Edge     system     Windows  2
+    browser    Edge     system     macOS    3
+    browser    Safari   system     Windows  none: forbidden
+    browser    Safari   system     macOS    1
+
+    """
+
+  with_plan(small_plan, () => {
+    expect run_command("plan.json") == CommandResult { stdout, stderr: small_summary }
   })
 }
 

@@ -1,7 +1,12 @@
 // The tables that testers read. Each begins with a row of headings.
+import ./pair_index { cases_by_pair }
+import ./plan { Choice, Plan }
 import ./suite { Suite }
 
 pub type Table = List<List<Text>>
+
+// Both tables number the cases in this way.
+fn case_number(at: Size) -> Text { "{at + 1}" }
 
 pub fn suite_table(suite: Suite) -> Table {
   var headings: List<Text> = ["case"]
@@ -9,10 +14,52 @@ pub fn suite_table(suite: Suite) -> Table {
 
   var rows: Table = [headings]
   for at, case in suite.cases {
-    var row: List<Text> = ["{at + 1}"]
+    var row: List<Text> = [case_number(at)]
     for setting, value in case { row.push(suite.plan.settings[setting].values[value]) }
     rows.push(row)
   }
 
   rows
+}
+
+// Has a row for every pair, even one that can't be tested, so that no gap goes unnoticed.
+pub fn pair_table(suite: Suite) -> Table {
+  var rows: Table = [["setting 1", "value 1", "setting 2", "value 2", "tested in"]]
+  for first in 0..suite.plan.settings.size {
+    for second in first + 1..suite.plan.settings.size {
+      add_pair_rows(edit rows, suite, first, second)
+    }
+  }
+
+  rows
+}
+
+fn add_pair_rows(edit rows: Table, suite: Suite, first: Size, second: Size) {
+  index = cases_by_pair(suite.cases, first, second)
+  one = suite.plan.settings[first]
+  other = suite.plan.settings[second]
+  for x, x_name in one.values {
+    for y, y_name in other.values {
+      tested_in = match index.get((x, y)) {
+        some(positions) => positions.map(at => case_number(at)).join(", ")
+        none => why_untested(suite.plan, [
+          Choice { setting: first, value: x },
+          Choice { setting: second, value: y },
+        ])
+      }
+
+      rows.push([one.name, x_name, other.name, y_name, tested_in])
+    }
+  }
+}
+
+// The old generator leaves a pair out only if every case that has it is forbidden.
+fn why_untested(plan: Plan, pair: [Choice]) -> Text {
+  is_named = plan.forbidden.any(combination => combination.all(choice => pair.has(choice)))
+  if is_named { "none: forbidden" } else { "none: every case with it is forbidden" }
+}
+
+pub fn summary(suite: Suite) -> Text {
+  size = suite.cases.size.with_noun("case", "cases")
+  "The suite has {size}. The old one had {Set.of(suite.old_cases).size.with_commas()}."
 }

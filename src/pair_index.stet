@@ -1,0 +1,25 @@
+// Finds where each pair is tested.
+import ./plan { Case }
+
+// For two settings, maps each pair of their values to the positions of the cases that test it.
+pub fn cases_by_pair(cases: [Case], first: Size, second: Size) -> Map<(Size, Size), List<Size>> {
+  require every case in cases { first < case.size and second < case.size }
+
+  // Each case that's listed tests the pair, and each case that tests the pair is listed.
+  claim every pair, listed in result {
+    every at in listed {
+      at < cases.size and (cases[at][first], cases[at][second]) == pair
+    }
+  }
+
+  claim every at, case in cases {
+    result.get((case[first], case[second])) is some(listed) and listed.has(at)
+  }
+
+  var index = Map<(Size, Size), List<Size>>()
+  for at, case in cases {
+    index.get_or_insert((case[first], case[second]), []).push(at)
+  }
+
+  index
+}

@@ -1,0 +1,37 @@
+import ./old_generator { generate_cases }
+import ./samples { forbid, plan_of }
+
+test "a pair that isn't tested says why" {
+  // No rule names s0=v0 with s1=v0, but together they leave s2 no value.
+  plan = Plan {
+    ..plan_of([2, 2, 2]),
+    forbidden: [forbid([(0, 0), (2, 0)]), forbid([(2, 1), (1, 0)])],
+  }
+
+  rows = pair_table(Suite.from_old(plan, generate_cases(plan)))
+  expect rows.filter(row => row[4].starts_with("none")).map(row => row.join(" ")) == [
+    "s0 v0 s1 v0 none: every case with it is forbidden",
+    "s0 v0 s2 v0 none: forbidden",
+    "s1 v0 s2 v1 none: forbidden",
+  ]
+}
+
+type Position = Int where 0 <= it <= 2
+
+test "the pair table agrees with the suite's table, read by name" (picks: List<[Position; 3]>) {
+  suite = Suite.from_old(plan_of([3, 3, 3]), picks.map(pick => [pick[0], pick[1], pick[2]]))
+  cases = suite_table(suite)
+  pairs = pair_table(suite)[1..]
+  expect pairs.size == 27 and Set.of(pairs.map(row => row[..4].join(" "))).size == 27
+  for row in pairs {
+    one = cases[0].find(row[0]) else panic("that's a heading")
+    other = cases[0].find(row[2]) else panic("that's a heading")
+    found = cases[1..].filter(case => case[one] == row[1] and case[other] == row[3])
+    expect one < other
+    if found.is_empty() {
+      expect row[4].starts_with("none")
+    } else {
+      expect row[4] == found.map(case => case[0]).join(", ")
+    }
+  }
+}
