@@ -1,10 +1,10 @@
-// fewer-cases PLAN [--effort MOVES] [--seed N]
+// fewer-cases PLAN [--out FOLDER] [--effort MOVES] [--seed N]
 import cli
 import io
 import system
-import unicode
 import ./dissolve { SearchOptions }
 import ./old_generator { GeneratorError }
+import ./output
 import ./plan { InvalidPlan, Plan }
 import ./report
 import ./rules { Breach }
@@ -13,11 +13,14 @@ import ./suite { Suite }
 // Makes a small suite of test cases that covers every allowed pair of settings.
 data Options {
   plan: cli.File,          // a JSON file of settings, forbidden combinations and required cases
+  out: cli.File?,          // save suite.csv and pairs.csv in this folder, in place of printing them
   effort: Size = 100_000,  // how many moves to try before giving up on a case
   seed: Int = 0,           // another number gives another suite
 }
 
-Options is cli.Cli { plan as "PLAN", effort as "--effort MOVES" }
+Options is cli.Cli {
+  plan as "PLAN", out as "--out FOLDER", effort as "--effort MOVES"
+}
 
 fn run(options: Options) {
   plan = Plan.read(io.read(options.plan.path()))
@@ -27,8 +30,7 @@ fn run(options: Options) {
   }
 
   suite.shrink(SearchOptions { effort: options.effort, seed: options.seed })
-  tables = [report.suite_table(suite), report.pair_table(suite)]
-  io.write_stdout(tables.map(rows => unicode.format_table(rows, [])).join("\n"))
+  if options.out is some(folder) { output.save(suite, folder.path()) } else { output.print(suite) }
   io.print_error(report.summary(suite))
 }
 

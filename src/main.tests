@@ -1,5 +1,5 @@
 // These tests run the real main, and the real Python, on a simulated machine.
-import server/scenarios { CommandResult, run_command }
+import server/scenarios { CommandResult, check_concurrent, read_file, run_command, write_file }
 
 const small_plan = """
   \{
@@ -27,10 +27,10 @@ test "the suite is printed, and then where each pair is tested" with scenarios {
     3     Edge     macOS
 
     setting 1  value 1  setting 2  value 2  tested in
-    browser    Edge     system     Windows  2
-    browser    Edge     system     macOS    3
+    browser    Edge     system     Windows  case 2
+    browser    Edge     system     macOS    case 3
     browser    Safari   system     Windows  none: forbidden
-    browser    Safari   system     macOS    1
+    browser    Safari   system     macOS    case 1
 
     """
 
@@ -50,5 +50,42 @@ test "a plan that's missing or wrong is refused" with scenarios {
 test "a plan that allows no case is refused" with scenarios {
   with_plan(`{"settings": {"a": ["x"], "b": ["y"]}, "forbidden": [{"b": "y"}]}`, () => {
     expect run_command("plan.json") == failure(1, "plan.json: every possible case is forbidden")
+  })
+}
+
+const other_plan = `{"settings": {"a": ["x"], "b": ["y"]}}`
+
+fn saved_tables() -> (Text?, Text?) { (read_file("out/suite.csv"), read_file("out/pairs.csv")) }
+
+const other_suite = "\u{feff}case,a,b\r\n1,x,y\r\n"
+const other_pairs = "\u{feff}setting 1,value 1,setting 2,value 2,tested in\r\na,x,b,y,case 1\r\n"
+
+test "--out saves both tables, in place of an earlier run's" with scenarios {
+  with_plan(small_plan, () => {
+    write_file("other.json", other_plan)
+    expect run_command("plan.json --out out") == CommandResult { stderr: small_summary }
+    expect run_command("other.json --out out").exit_code == 0
+    expect saved_tables() == (other_suite, other_pairs)
+  })
+}
+
+test "two runs that save in one folder act as if one ran after the other" with scenarios {
+  with_plan(small_plan, () => {
+    write_file("other.json", other_plan)
+    check_concurrent("plan.json --out out", "other.json --out out")
+  })
+}
+
+test "whatever fails, a saved table belongs to the suite beside it" with scenarios {
+  with_plan(small_plan, () => {
+    write_file("other.json", other_plan)
+    expect run_command("plan.json --out out").exit_code == 0
+    (old_suite, old_pairs) = saved_tables()
+
+    result = simulate(() => run_command("other.json --out out"))
+    (suite, pairs) = saved_tables()
+    expect suite == old_suite or suite == other_suite
+    expect pairs is none or pairs == if suite == old_suite { old_pairs } else { other_pairs }
+    expect result.exit_code != 0 or (suite == other_suite and pairs == other_pairs)
   })
 }

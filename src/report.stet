@@ -41,7 +41,7 @@ fn add_pair_rows(edit rows: Table, suite: Suite, first: Size, second: Size) {
   for x, x_name in one.values {
     for y, y_name in other.values {
       tested_in = match index.get((x, y)) {
-        some(positions) => positions.map(at => case_number(at)).join(", ")
+        some(positions) => list_cases(positions)
         none => why_untested(suite.plan, [
           Choice { setting: first, value: x },
           Choice { setting: second, value: y },
@@ -51,6 +51,12 @@ fn add_pair_rows(edit rows: Table, suite: Suite, first: Size, second: Size) {
       rows.push([one.name, x_name, other.name, y_name, tested_in])
     }
   }
+}
+
+// Without the word, a spreadsheet could take "1, 2" for a number or a date.
+fn list_cases(positions: [Size]) -> Text {
+  word = if positions.size == 1 { "case" } else { "cases" }
+  "{word} {positions.map(at => case_number(at)).join(", ")}"
 }
 
 // The old generator leaves a pair out only if every case that has it is forbidden.

@@ -31,7 +31,8 @@ test "the pair table agrees with the suite's table, read by name" (picks: List<[
     if found.is_empty() {
       expect row[4].starts_with("none")
     } else {
-      expect row[4] == found.map(case => case[0]).join(", ")
+      word = if found.size == 1 { "case " } else { "cases " }
+      expect row[4] == word + found.map(case => case[0]).join(", ")
     }
   }
 }

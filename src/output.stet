@@ -1,0 +1,34 @@
+// Prints a suite's two tables, or saves them for a spreadsheet.
+import csv
+import io
+import unicode
+import ./report { Table }
+import ./suite { Suite }
+
+pub fn print(suite: Suite) {
+  tables = [report.suite_table(suite), report.pair_table(suite)]
+  io.write_stdout(tables.map(rows => unicode.format_table(rows, [])).join("\n"))
+}
+
+pub fn save(suite: Suite, folder: Path) {
+  cases = as_csv(report.suite_table(suite))
+  pairs = as_csv(report.pair_table(suite))
+
+  io.make_folders(folder)
+  _lock = io.lock("{folder}/")
+
+  // An earlier run's table would send testers to the wrong cases, so it goes first. If this run is
+  // cut short, the table is then missing, and never wrong.
+  io.remove("{folder}/pairs.csv")
+  io.save("{folder}/suite.csv", cases)
+  io.save("{folder}/pairs.csv", pairs)
+}
+
+fn as_csv(rows: Table) -> Text {
+  // With :words, a spreadsheet won't turn version 10.10 into 10.1.
+  var writer = csv.Writer.for_people(',', rows[0].map(_ => csv.ColumnFormat.words))
+  for row in rows { writer.write_row(row) }
+
+  // Excel needs this mark to read names such as తెలుగు.
+  "\u{feff}{writer.take_text()}"
+}
