@@ -1,0 +1,94 @@
+#!/usr/bin/env python3
+"""Runs the built program, $PROGRAM, and judges the files that it saves by their names alone."""
+
+import collections
+import csv
+import itertools
+import json
+import os
+import pathlib
+import random
+import subprocess
+import sys
+import unittest
+
+PROJECT = pathlib.Path(__file__).resolve().parent.parent
+sys.dont_write_bytecode = True
+sys.path.insert(0, str(PROJECT / "legacy"))
+import old_pairwise
+
+
+def read_rows(path):
+    with open(path, encoding="utf-8-sig", newline="") as file:
+        return list(csv.reader(file))[1:]
+
+
+def where_tested(cases):
+    numbers = collections.defaultdict(list)
+    for number, case in enumerate(cases, 1):
+        for first, second in itertools.combinations(case.items(), 2):
+            numbers[first + second].append(number)
+    return numbers
+
+
+def random_plan(value_counts, rule_count):
+    rng = random.Random(1)
+    settings = {f"s{at}": [f"v{n}" for n in range(count)] for at, count in enumerate(value_counts)}
+    forbidden = [
+        {name: rng.choice(settings[name][1:]) for name in rng.sample(list(settings), rng.randint(2, 3))}
+        for _ in range(rule_count)
+    ]
+    required = [{name: values[0] for name, values in settings.items()}]
+    return {"settings": settings, "forbidden": forbidden, "required": required}
+
+
+class CommandTest(unittest.TestCase):
+    def shrink(self, plan):
+        """Checks every rule of NOTES.md, and returns the sizes of the old suite and the new."""
+        pathlib.Path("plan.json").write_text(json.dumps(plan))
+        command = [os.environ["PROGRAM"], "plan.json", "--out", "out"]
+        run = subprocess.run(command, capture_output=True, text=True)
+        self.assertEqual((run.returncode, run.stdout), (0, ""), run.stderr)
+
+        settings, old = plan["settings"], old_pairwise.make_suite(**plan)
+        rows = read_rows("out/suite.csv")
+        cases = [dict(zip(settings, row[1:], strict=True)) for row in rows]
+        self.assertEqual([int(row[0]) for row in rows], list(range(1, len(rows) + 1)))
+        self.assertEqual(run.stderr, f"The suite has {len(cases):,} cases. The old one had {len(old):,}.\n")
+
+        tested = where_tested(cases)
+        self.assertEqual(tested.keys(), where_tested(old).keys())
+        self.assertEqual(cases[: len(plan["required"])], plan["required"])
+        self.assertLessEqual(len(cases), len(old))
+        for case in cases:
+            self.assertTrue(all(value in settings[name] for name, value in case.items()))
+            self.assertFalse(any(rule.items() <= case.items() for rule in plan["forbidden"]))
+
+        table = read_rows("out/pairs.csv")
+        listed = {
+            tuple(pair): [int(number) for number in tested_in.split(" ", 1)[1].split(", ")]
+            for *pair, tested_in in table
+            if not tested_in.startswith("none")
+        }
+        self.assertEqual(listed, tested)
+        pair_count = sum(len(a) * len(b) for a, b in itertools.combinations(settings.values(), 2))
+        self.assertEqual(len(table), pair_count)
+        return len(old), len(cases)
+
+    def test_the_example(self):
+        plan = json.loads((PROJECT / "examples/portal.json").read_text())
+        self.assertEqual(self.shrink(plan), (19, 16))
+
+    def test_names_in_any_script(self):
+        settings = {"భాష": ["తెలుగు", "اردو"], "account, type": ['the "gold" tier', "two\nlines"]}
+        self.assertEqual(self.shrink({"settings": settings, "forbidden": [], "required": []}), (4, 4))
+
+    def test_a_large_plan_loses_a_quarter_of_its_cases(self):
+        old_size, size = self.shrink(random_plan([10] * 30, 100))
+        self.assertLess(size, old_size * 3 / 4)
+
+    def test_long_lists_of_values(self):
+        self.shrink(random_plan([60, 50, 4, 3], 20))
+
+
+unittest.main()
