@@ -4,8 +4,9 @@ import ./samples { forbid, plan_of }
 const quick = SearchOptions { effort: 2000, seed: 0 }
 
 test "a case's unique pairs move into a spare position" {
-  // Each case has a pair of its own, so none could simply be dropped.
-  cases: List<Case> = [[0, 0, 0], [0, 1, 0], [1, 0, 1], [1, 1, 0], [0, 1, 1]]
+  // Each case has a pair of its own, so none can be dropped without a move.
+  cases: List<Case> = [[0, 0, 0], [0, 1, 1], [1, 0, 1], [1, 1, 1], [1, 0, 0]]
+  expect shrink(plan_of([2, 2, 2]), cases, SearchOptions { ..quick, effort: 0 }).size == 5
   expect shrink(plan_of([2, 2, 2]), cases, quick).size == 4
 }
 

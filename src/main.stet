@@ -22,6 +22,12 @@ Options is cli.Cli {
   plan as "PLAN", out as "--out FOLDER", effort as "--effort MOVES"
 }
 
+// The promises are about a Suite's own plan and old cases, so those have to be the real ones.
+claim before Suite.from_old(plan, old_cases) {
+  any Plan.read(_) returned read_plan { read_plan == plan }
+    and old_generator.generate_cases(plan: plan) returned old_cases
+}
+
 fn run(options: Options) {
   plan = Plan.read(io.read(options.plan.path()))
   var suite = Suite.from_old(plan, old_generator.generate_cases(plan))

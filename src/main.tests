@@ -1,5 +1,7 @@
 // These tests run the real main, and the real Python, on a simulated machine.
+import glue
 import server/scenarios { CommandResult, check_concurrent, read_file, run_command, write_file }
+import ./old_generator { OldGenerator }
 
 const small_plan = """
   \{
@@ -87,5 +89,17 @@ test "whatever fails, a saved table belongs to the suite beside it" with scenari
     expect suite == old_suite or suite == other_suite
     expect pairs is none or pairs == if suite == old_suite { old_pairs } else { other_pairs }
     expect result.exit_code != 0 or (suite == other_suite and pairs == other_pairs)
+  })
+}
+
+test "nothing is saved if the old generator fails, or breaks the client's rules" with scenarios {
+  with_plan(small_plan, () => {
+    OldGenerator.generate.answer_next(:failed(glue.LibraryError { message: "MemoryError" }))
+    expect run_command("plan.json --out out") == failure(3, "the old generator failed: MemoryError")
+
+    OldGenerator.generate.answer_next(:ok([[1, 1], [1, 0]]))
+    expect run_command("plan.json --out out")
+      == failure(3, "the old generator's suite is wrong: a case has a forbidden combination")
+    expect saved_tables() == (none, none)
   })
 }
