@@ -17,3 +17,14 @@ SPEC.md leaves these open. Each has the answer that the program gives today.
 4. The suite never has more cases than the old one had after its cleanup.
 5. Every case can be run: it gives each setting one of that setting's values.
 6. The table sends a tester to exactly the cases that test a pair.
+
+## Other rules
+- A plan is refused if it has fewer than two settings, a setting with no values, a value or a name
+  that's repeated, an empty forbidden combination, a name that isn't known, or no allowed case.
+- Names have to match exactly, including capitals and spaces.
+- Required cases come first, in the plan's order. One that's listed twice appears once.
+- The pair table has every pair, in the plan's order. One that can't be tested says why.
+- The sizes of the old and new suites go to standard error.
+- `--out` makes its folder, and replaces both files. A run that's cut short may leave no pairs.csv.
+- The CSV files are for spreadsheets. They begin with a byte-order mark, and a cell that would be
+  run as a formula or changed as a number, such as `=1+1` or `10.10`, has a `'` before it.

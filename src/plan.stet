@@ -27,7 +27,7 @@ PlanFile is Json
 
 pub fn Plan.read(source: [u8]) -> Plan {
   // This is strict, so that a misspelled "forbidden" can't silently allow everything.
-  file = json.decode_strict<PlanFile>(source) catch e { fail InvalidPlan { message: "{e}" } }
+  file = json.decode_strict<PlanFile>(source) catch e { fail describe_error(e) }
   settings = read_settings(file.settings)
 
   var forbidden = List<Combination>()
@@ -53,6 +53,14 @@ pub fn Plan.read(source: [u8]) -> Plan {
 
 pub fn has_combination(case: [Size], combination: [Choice]) -> Bool {
   combination.all(choice => case.get(choice.setting) == choice.value)
+}
+
+// A json.Error's own text is meant for logs, and hides the names of the settings.
+fn describe_error(e: json.Error) -> InvalidPlan {
+  // A syntax error has no path, and its reason already says where it is.
+  if e.path.is_empty() { return InvalidPlan { message: "{e.reason}" } }
+
+  InvalidPlan { message: "{e.path} {e.reason}" }
 }
 
 fn read_settings(written: Map<Text, List<Text>>) -> List<Setting> {

@@ -61,3 +61,8 @@ test "a required case has to be whole and allowed" {
 
   expect refusal(clash) == "required case 1 has forbidden combination 2"
 }
+
+test "a mistake in the JSON says where it is" {
+  expect refusal("\{\"settings\":\n\{\"version\": [10]}}") == "settings.version[0] must be a string"
+  expect refusal("\{\n\n,}") == "must be JSON, but has a syntax error at line 3, column 1"
+}
