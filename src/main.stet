@@ -28,6 +28,13 @@ claim before Suite.from_old(plan, old_cases) {
     and old_generator.generate_cases(plan: plan) returned old_cases
 }
 
+// The search gets the effort and the seed that were asked for.
+claim before dissolve.shrink(_, _, search) {
+  any cli.read<Options>(_, _, _, _, _) returned options {
+    search.effort == options.effort and search.seed == options.seed
+  }
+}
+
 fn run(options: Options) {
   plan = Plan.read(io.read(options.plan.path()))
   var suite = Suite.from_old(plan, old_generator.generate_cases(plan))

@@ -55,6 +55,38 @@ test "a plan that allows no case is refused" with scenarios {
   })
 }
 
+const example: [u8] = embed "../examples/portal.json"
+
+fn with_example(scene: fn()) { with_plan(example.utf8_lossy(), scene) }
+
+test "more --effort gives a smaller suite" with scenarios {
+  // One of the old cases has no pair of its own, and goes without a move.
+  (option, size) = each(("--effort 0", 18), ("--effort 5", 17), ("--effort 2000", 16), ("", 16))
+  with_example(() => {
+    expect run_command("plan.json {option}").stderr
+      == "The suite has {size} cases. The old one had 19.\n"
+  })
+}
+
+test "a --seed always gives the same suite, and another gives another" with scenarios {
+  with_example(() => {
+    expect run_command("plan.json --seed 0") == run_command("plan.json")
+    expect run_command("plan.json --seed 1") == run_command("plan.json --seed 1")
+    suites = [0, 1, 2, -1].map(seed => run_command("plan.json --seed {seed}"))
+    expect suites.all(suite => suite.exit_code == 0)
+    expect Set.of(suites.map(suite => suite.stdout)).size == 4
+  })
+}
+
+test "a wrong option is refused, and not ignored" with scenarios {
+  option = each("--effort -1", "--effort lots", "--seed 1.5", "--sed 1")
+  with_plan(small_plan, () => {
+    result = run_command("plan.json {option}")
+    expect result.exit_code == 2 and result.stdout == ""
+    expect result.stderr.contains(option.cut(' ').0)
+  })
+}
+
 const other_plan = `{"settings": {"a": ["x"], "b": ["y"]}}`
 
 fn saved_tables() -> (Text?, Text?) { (read_file("out/suite.csv"), read_file("out/pairs.csv")) }
