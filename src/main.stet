@@ -22,6 +22,13 @@ Options is cli.Cli {
   plan as "PLAN", out as "--out FOLDER", effort as "--effort MOVES"
 }
 
+// The plan is read from the whole of the file that was named.
+claim before Plan.read(source) {
+  any cli.read<Options>(_, _, _, _, _) returned options {
+    any io.read(path, _) returned contents { path == options.plan.path() and contents == source }
+  }
+}
+
 // The promises are about a Suite's own plan and old cases, so those have to be the real ones.
 claim before Suite.from_old(plan, old_cases) {
   any Plan.read(_) returned read_plan { read_plan == plan }

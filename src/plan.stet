@@ -25,7 +25,70 @@ data PlanFile {
 
 PlanFile is Json
 
+// The plan has the file's settings, forbidden combinations and required cases: all of them, in the
+// same order, and no others.
+spec fn is_as_written(plan: Plan, file: PlanFile) -> Bool {
+  are_settings_as_written(plan.settings, file.settings)
+    and plan.forbidden.size == file.forbidden.size
+    and (every at, names in file.forbidden {
+      are_choices_as_written(plan.settings, plan.forbidden[at], names)
+    })
+    and plan.required.size == file.required.size
+    and (every at, names in file.required {
+      is_case_as_written(plan.settings, plan.required[at], names)
+    })
+}
+
+spec fn are_settings_as_written(settings: [Setting], written: Map<Text, List<Text>>) -> Bool {
+  settings.size == written.size and every at, entry in written.entry_list() {
+    settings[at].name == entry.key and settings[at].values == entry.value
+  }
+}
+
+spec fn are_choices_as_written(
+  settings: [Setting],
+  choices: [Choice],
+  names: Map<Text, Text>,
+) -> Bool {
+  choices.size == names.size and every at, entry in names.entry_list() {
+    is_named(settings, choices[at], entry.key, entry.value)
+  }
+}
+
+spec fn is_named(settings: [Setting], choice: Choice, name: Str, value_name: Str) -> Bool {
+  settings.get(choice.setting) is some(setting)
+    and setting.name == name
+    and setting.values.get(choice.value) is some(value)
+    and value == value_name
+}
+
+// The case gives each setting the value that the client wrote, and the client wrote no others.
+spec fn is_case_as_written(settings: [Setting], case: [Size], names: Map<Text, Text>) -> Bool {
+  case.size == settings.size
+    and (every at, setting in settings {
+      case[at] < setting.values.size and names.get(setting.name) == setting.values[case[at]]
+    })
+    and every name, _ in names {
+      any setting in settings { setting.name == name }
+    }
+}
+
+// A name stands for just one position. Otherwise a case could get around a forbidden combination,
+// by way of another value with the same name.
+pub spec fn has_distinct_names(settings: [Setting]) -> Bool {
+  settings.all_distinct(setting => setting.name)
+    and every setting in settings { setting.values.all_distinct(value => value) }
+}
+
 pub fn Plan.read(source: [u8]) -> Plan {
+  claim if succeeds {
+    json.decode_strict<PlanFile>(source) returns file and is_as_written(result, file)
+  }
+
+  claim if succeeds {
+    result.settings.size >= 2 and has_distinct_names(result.settings)
+  }
+
   // This is strict, so that a misspelled "forbidden" can't silently allow everything.
   file = json.decode_strict<PlanFile>(source) catch e { fail describe_error(e) }
   settings = read_settings(file.settings)
@@ -64,6 +127,9 @@ fn describe_error(e: json.Error) -> InvalidPlan {
 }
 
 fn read_settings(written: Map<Text, List<Text>>) -> List<Setting> {
+  claim if succeeds { are_settings_as_written(result, written) }
+  claim if succeeds { result.size >= 2 and has_distinct_names(result) }
+
   if written.size < 2 {
     fail InvalidPlan { message: "it takes two settings to make a pair" }
   }
@@ -86,15 +152,22 @@ fn read_settings(written: Map<Text, List<Text>>) -> List<Setting> {
 }
 
 fn read_case(settings: [Setting], names: Map<Text, Text>, place: Str) -> Case {
+  claim if succeeds { is_case_as_written(settings, result, names) }
+
   choices = read_choices(settings, names, place)
-  if settings.first_where(setting => not names.has(setting.name)) is some(missing) {
-    fail InvalidPlan { message: "{place} has no value for \"{missing.name}\"" }
+  var case = List<Size>()
+  for at, setting in settings {
+    choice = choices.first_where(each => each.setting == at)
+      else fail InvalidPlan { message: "{place} has no value for \"{setting.name}\"" }
+    case.push(choice.value)
   }
 
-  choices.sorted_by(choice => choice.setting).map(choice => choice.value)
+  case
 }
 
 fn read_choices(settings: [Setting], names: Map<Text, Text>, place: Str) -> List<Choice> {
+  claim if succeeds { are_choices_as_written(settings, result, names) }
+
   var choices = List<Choice>()
   for name, value_name in names {
     setting = settings.find_where(each => each.name == name)

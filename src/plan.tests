@@ -1,3 +1,5 @@
+import ./samples { forbid }
+
 const two_settings = `"settings": {"browser": ["Edge", "Safari"], "account": ["guest", "admin"]}`
 
 fn plan_with(rules: Str) -> Text { "\{{two_settings}, {rules}}" }
@@ -24,12 +26,26 @@ test "names become positions, in whatever order they're written" {
   }
 }
 
+test "every rule and every required case is kept, even one that's repeated" {
+  source = plan_with(
+    `"forbidden": [{"browser": "Safari", "account": "admin"}, {"account": "admin"},`
+      + `{"account": "admin"}],`
+      + `"required": [{"browser": "Safari", "account": "guest"},`
+      + `{"account": "guest", "browser": "Edge"}, {"browser": "Safari", "account": "guest"}]`
+  )
+
+  plan = Plan.read(source)
+  expect plan.forbidden == [forbid([(0, 1), (1, 1)]), forbid([(1, 1)]), forbid([(1, 1)])]
+  expect plan.required == [[1, 0], [0, 0], [1, 0]]
+}
+
 test "a plan needs no rules" { expect refusal("\{{two_settings}}") is none }
 
 test "settings that can't be paired are refused" {
   expect refusal(`{"settings": {"a": ["x"]}}`) == "it takes two settings to make a pair"
   expect refusal(`{"settings": {"a": ["x"], "b": []}}`) == `"b" has no values`
   expect refusal(`{"settings": {"a": ["x", "x"], "b": ["x"]}}`) == `"a" lists "x" twice`
+  expect refusal(`{"settings": {"a": ["x"], "b": ["x"], "a": ["y"]}}`) is not none
 }
 
 test "a slip in a forbidden combination is refused, and not ignored" {
@@ -53,6 +69,8 @@ test "a misspelled or repeated name is refused" {
 test "a required case has to be whole and allowed" {
   expect refusal(plan_with(`"required": [{"browser": "Edge"}]`))
     == `required case 1 has no value for "account"`
+  expect refusal(plan_with(`"required": [{"browser": "Edge", "account": "guest", "os": "iOS"}]`))
+    == `required case 1: there's no setting "os"`
 
   clash = plan_with(
     `"forbidden": [{"browser": "Safari"}, {"account": "admin"}],`
