@@ -42,10 +42,11 @@ fn add_pair_rows(edit rows: Table, suite: Suite, first: Size, second: Size) {
     for y, y_name in other.values {
       tested_in = match index.get((x, y)) {
         some(positions) => list_cases(positions)
-        none => why_untested(suite.plan, [
+        none => why_untested(
+          suite.plan,
           Choice { setting: first, value: x },
           Choice { setting: second, value: y },
-        ])
+        )
       }
 
       rows.push([one.name, x_name, other.name, y_name, tested_in])
@@ -59,9 +60,23 @@ fn list_cases(positions: [Size]) -> Text {
   "{word} {positions.map(at => case_number(at)).join(", ")}"
 }
 
+// Some forbidden combination is the pair itself, or one of its two values alone.
+spec fn is_forbidden_outright(plan: Plan, one: Choice, other: Choice) -> Bool {
+  any combination in plan.forbidden {
+    every choice in combination { choice == one or choice == other }
+  }
+}
+
 // The old generator leaves a pair out only if every case that has it is forbidden.
-fn why_untested(plan: Plan, pair: [Choice]) -> Text {
-  is_named = plan.forbidden.any(combination => combination.all(choice => pair.has(choice)))
+fn why_untested(plan: Plan, one: Choice, other: Choice) -> Text {
+  claim result
+    == if is_forbidden_outright(plan, one, other) {
+      "none: forbidden"
+    } else {
+      "none: every case with it is forbidden"
+    }
+
+  is_named = plan.forbidden.any(combination => combination.all(choice => [one, other].has(choice)))
   if is_named { "none: forbidden" } else { "none: every case with it is forbidden" }
 }
 

@@ -1,19 +1,34 @@
 import ./old_generator { generate_cases }
+import ./plan { Combination }
 import ./samples { forbid, plan_of }
+
+fn untested_rows(forbidden: List<Combination>) -> List<Text> {
+  plan = Plan { ..plan_of([2, 2, 2]), forbidden }
+  rows = pair_table(Suite.from_old(plan, generate_cases(plan)))
+  rows.filter(row => row[4].starts_with("none")).map(row => row.join(" "))
+}
 
 test "a pair that isn't tested says why" {
   // No rule names s0=v0 with s1=v0, but together they leave s2 no value.
-  plan = Plan {
-    ..plan_of([2, 2, 2]),
-    forbidden: [forbid([(0, 0), (2, 0)]), forbid([(2, 1), (1, 0)])],
-  }
-
-  rows = pair_table(Suite.from_old(plan, generate_cases(plan)))
-  expect rows.filter(row => row[4].starts_with("none")).map(row => row.join(" ")) == [
+  expect untested_rows([forbid([(0, 0), (2, 0)]), forbid([(2, 1), (1, 0)])]) == [
     "s0 v0 s1 v0 none: every case with it is forbidden",
     "s0 v0 s2 v0 none: forbidden",
     "s1 v0 s2 v1 none: forbidden",
   ]
+}
+
+test "a value that's forbidden by itself forbids each pair that has it" {
+  expect untested_rows([forbid([(1, 0)])]) == [
+    "s0 v0 s1 v0 none: forbidden",
+    "s0 v1 s1 v0 none: forbidden",
+    "s1 v0 s2 v0 none: forbidden",
+    "s1 v0 s2 v1 none: forbidden",
+  ]
+}
+
+test "a combination of three doesn't forbid a pair outright" {
+  expect untested_rows([forbid([(0, 0), (1, 0), (2, 0)]), forbid([(0, 0), (1, 0), (2, 1)])])
+    == ["s0 v0 s1 v0 none: every case with it is forbidden"]
 }
 
 type Position = Int where 0 <= it <= 2
