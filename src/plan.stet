@@ -7,6 +7,8 @@ pub data Setting { name: Text, values: List<Text> }
 // One value of one setting, each by its position in the plan.
 pub data Choice { setting: Size, value: Size }
 
+Choice is Ordered
+
 pub type Combination = List<Choice>
 
 // The position of each setting's value, in the order of the plan's settings.

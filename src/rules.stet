@@ -1,6 +1,6 @@
 // The promises made to the client, and the check that decides whether a list of cases keeps them.
 // The spec functions say what each promise means, and share no code with the check.
-import ./plan { Case, Choice, Plan, has_combination }
+import ./plan { Case, Choice, Combination, Plan, has_combination }
 
 pub table Breach   | message: Str {
   not_runnable     | "a case doesn't give each setting one of its values"
@@ -10,22 +10,37 @@ pub table Breach   | message: Str {
   grown            | "the suite has grown"
 }
 
-pub spec fn all_can_run(plan: Plan, cases: [Case]) -> Bool {
-  every case in cases {
-    case.size == plan.settings.size
-      and every setting in 0..case.size { case[setting] < plan.settings[setting].values.size }
-  }
+pub spec fn is_whole(plan: Plan, case: [Size]) -> Bool {
+  case.size == plan.settings.size
+    and every setting in 0..case.size { case[setting] < plan.settings[setting].values.size }
 }
 
 pub spec fn makes_choice(case: [Size], choice: Choice) -> Bool {
   choice.setting < case.size and case[choice.setting] == choice.value
 }
 
+pub spec fn avoids(case: [Size], forbidden: [Combination]) -> Bool {
+  every combination in forbidden {
+    any choice in combination { not makes_choice(case, choice) }
+  }
+}
+
+pub spec fn is_allowed(plan: Plan, case: [Size]) -> Bool {
+  is_whole(plan, case) and avoids(case, plan.forbidden)
+}
+
+pub spec fn all_can_run(plan: Plan, cases: [Case]) -> Bool {
+  every case in cases { is_whole(plan, case) }
+}
+
 pub spec fn none_is_forbidden(plan: Plan, cases: [Case]) -> Bool {
-  every case in cases {
-    every combination in plan.forbidden {
-      any choice in combination { not makes_choice(case, choice) }
-    }
+  every case in cases { avoids(case, plan.forbidden) }
+}
+
+// Of all the cases that anyone could write, none that has both values is allowed.
+pub spec fn cannot_be_tested(plan: Plan, one: Choice, other: Choice) -> Bool {
+  every case: Case {
+    if makes_choice(case, one) and makes_choice(case, other) { not is_allowed(plan, case) }
   }
 }
 

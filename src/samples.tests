@@ -1,5 +1,5 @@
 // Plans for the other tests.
-import ./plan { Choice, Combination, Plan, Setting }
+import ./plan { Case, Choice, Combination, Plan, Setting }
 
 // A plan with no rules, whose settings have these numbers of values.
 pub fn plan_of(value_counts: [Size]) -> Plan {
@@ -13,4 +13,13 @@ pub fn plan_of(value_counts: [Size]) -> Plan {
 
 pub fn forbid(choices: [(Size, Size)]) -> Combination {
   choices.map(((setting, value)) => Choice { setting, value })
+}
+
+pub fn every_case(counts: [Size]) -> List<Case> {
+  var cases: List<Case> = [[]]
+  for count in counts {
+    cases = cases.flat_map(case => List.filled_by(count, value => case + [Size(value)]))
+  }
+
+  cases
 }

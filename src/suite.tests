@@ -1,5 +1,5 @@
 import ./old_generator
-import ./samples { forbid, plan_of }
+import ./samples { every_case, forbid, plan_of }
 
 test "duplicates are dropped, and the order is kept" {
   expect Suite.from_old(plan_of([2, 2]), [[1, 1], [0, 1], [1, 1]]).cases == [[1, 1], [0, 1]]
@@ -14,15 +14,6 @@ test "old cases that don't follow the plan are refused" {
 
 type Position = Int where 0 <= it <= 2
 type Picks = [Position?; 4]  // For each of four settings, a value or none.
-
-fn every_case(counts: [Size]) -> List<Case> {
-  var cases: List<Case> = [[]]
-  for count in counts {
-    cases = cases.flat_map(case => List.filled_by(count, value => case + [Size(value)]))
-  }
-
-  cases
-}
 
 // Spells out each pair, in a way that shares nothing with the check or the search.
 fn spelled_pairs(cases: [Case]) -> Set<Text> {
