@@ -9,6 +9,8 @@ SPEC.md leaves these open. Each has the answer that the program gives today.
   the two promises would have to be broken.
 - **Can a required case leave a setting open?** No. It couldn't then "remain unchanged".
 - **What is an "obvious duplicate"?** A case that's the same as an earlier one in every setting.
+- **What if the old generator misses an allowed pair?** The run fails with exit code 3, and gives no
+  suite. Adding a case for that pair could make the suite grow.
 
 ## Rules that must always hold
 1. Every pair that the old suite tested is still tested.
@@ -17,6 +19,8 @@ SPEC.md leaves these open. Each has the answer that the program gives today.
 4. The suite never has more cases than the old one had after its cleanup.
 5. Every case can be run: it gives each setting one of that setting's values.
 6. The table sends a tester to exactly the cases that test a pair.
+7. Every allowed pair is tested. Nobody is told that a pair, or a whole plan, can't be tested unless
+   that's so, and the reason that's given is true.
 
 ## Other rules
 - A plan is refused if it has fewer than two settings, a setting with no values, a value or a name

@@ -5,9 +5,9 @@ import system
 import ./dissolve { SearchOptions }
 import ./old_generator { GeneratorError }
 import ./output
-import ./plan { InvalidPlan, Plan }
+import ./plan { Case, InvalidPlan, Plan }
 import ./report
-import ./rules { Breach }
+import ./rules { Breach, is_allowed }
 import ./suite { Suite }
 
 // Makes a small suite of test cases that covers every allowed pair of settings.
@@ -45,13 +45,19 @@ claim before dissolve.shrink(_, _, search) {
 fn run(options: Options) {
   plan = Plan.read(io.read(options.plan.path()))
   var suite = Suite.from_old(plan, old_generator.generate_cases(plan))
-  if suite.cases.is_empty() {
-    fail InvalidPlan { message: "every possible case is forbidden" }
-  }
-
+  refuse_if_empty(suite)
   suite.shrink(SearchOptions { effort: options.effort, seed: options.seed })
   if options.out is some(folder) { output.save(suite, folder.path()) } else { output.print(suite) }
   io.print_error(report.summary(suite))
+}
+
+fn refuse_if_empty(suite: Suite) {
+  proved require suite.plan.settings.size >= 2
+  claim fails == every case: Case { not is_allowed(suite.plan, case) }
+
+  if suite.cases.is_empty() {
+    fail InvalidPlan { message: "every possible case is forbidden" }
+  }
 }
 
 fn report_error(exit_code: u8, message: Str) -> u8 {

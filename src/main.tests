@@ -55,6 +55,23 @@ test "a plan that allows no case is refused" with scenarios {
   })
 }
 
+test "a plan is refused if its rules together allow no case" with scenarios {
+  // No two of the three settings may be the same, and there are only two values.
+  plan = """
+    \{
+      "settings": \{"a": ["x", "y"], "b": ["x", "y"], "c": ["x", "y"]},
+      "forbidden": [
+        \{"a": "x", "b": "x"}, \{"a": "x", "c": "x"}, \{"b": "x", "c": "x"},
+        \{"a": "y", "b": "y"}, \{"a": "y", "c": "y"}, \{"b": "y", "c": "y"}
+      ]
+    }
+    """
+
+  with_plan(plan, () => {
+    expect run_command("plan.json") == failure(1, "plan.json: every possible case is forbidden")
+  })
+}
+
 const example: [u8] = embed "../examples/portal.json"
 
 fn with_example(scene: fn()) { with_plan(example.utf8_lossy(), scene) }
@@ -132,6 +149,19 @@ test "nothing is saved if the old generator fails, or breaks the client's rules"
     OldGenerator.generate.answer_next(:ok([[1, 1], [1, 0]]))
     expect run_command("plan.json --out out")
       == failure(3, "the old generator's suite is wrong: a case has a forbidden combination")
+    expect saved_tables() == (none, none)
+  })
+}
+
+test "a pair that the old generator missed isn't passed off as forbidden" with scenarios {
+  missed = failure(3, "the old generator's suite is wrong: an allowed pair isn't tested")
+  with_plan(small_plan, () => {
+    OldGenerator.generate.answer_next(:ok([[1, 1], [0, 0]]))
+    expect run_command("plan.json") == missed
+
+    write_file("other.json", other_plan)
+    OldGenerator.generate.answer_next(:ok([]))
+    expect run_command("other.json --out out") == missed
     expect saved_tables() == (none, none)
   })
 }

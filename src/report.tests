@@ -1,6 +1,6 @@
 import ./old_generator { generate_cases }
-import ./plan { Combination }
-import ./samples { forbid, plan_of }
+import ./plan { Case, Combination }
+import ./samples { every_case, forbid, plan_of }
 
 fn untested_rows(forbidden: List<Combination>) -> List<Text> {
   plan = Plan { ..plan_of([2, 2, 2]), forbidden }
@@ -34,7 +34,13 @@ test "a combination of three doesn't forbid a pair outright" {
 type Position = Int where 0 <= it <= 2
 
 test "the pair table agrees with the suite's table, read by name" (picks: List<[Position; 3]>) {
-  suite = Suite.from_old(plan_of([3, 3, 3]), picks.map(pick => [pick[0], pick[1], pick[2]]))
+  // Every other case is forbidden, so that these miss no allowed pair.
+  picked: List<Case> = picks.map(pick => [pick[0], pick[1], pick[2]])
+  forbidden = every_case([3, 3, 3])
+    .filter(case => not picked.has(case))
+    .map(case => forbid([(0, case[0]), (1, case[1]), (2, case[2])]))
+  suite = Suite.from_old(Plan { ..plan_of([3, 3, 3]), forbidden }, picked)
+
   cases = suite_table(suite)
   pairs = pair_table(suite)[1..]
   expect pairs.size == 27 and Set.of(pairs.map(row => row[..4].join(" "))).size == 27
@@ -44,7 +50,7 @@ test "the pair table agrees with the suite's table, read by name" (picks: List<[
     found = cases[1..].filter(case => case[one] == row[1] and case[other] == row[3])
     expect one < other
     if found.is_empty() {
-      expect row[4].starts_with("none")
+      expect row[4] == "none: every case with it is forbidden"
     } else {
       word = if found.size == 1 { "case " } else { "cases " }
       expect row[4] == word + found.map(case => case[0]).join(", ")

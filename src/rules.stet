@@ -8,6 +8,7 @@ pub table Breach   | message: Str {
   required_missing | "a required case is missing"
   pair_lost        | "a pair is no longer tested"
   grown            | "the suite has grown"
+  pair_missed      | "an allowed pair isn't tested"
 }
 
 pub spec fn is_whole(plan: Plan, case: [Size]) -> Bool {
@@ -63,12 +64,30 @@ pub spec fn keeps_pairs(plan: Plan, old_cases: [Case], cases: [Case]) -> Bool {
   }
 }
 
+// Whatever values any allowed case gives these two settings, one of `cases` gives them too.
+pub spec fn tests_allowed_pairs_of(plan: Plan, first: Int, second: Int, cases: [Case]) -> Bool {
+  every allowed: Case {
+    if is_allowed(plan, allowed) {
+      any case in cases {
+        case.get(first) == allowed.get(first) and case.get(second) == allowed.get(second)
+      }
+    }
+  }
+}
+
+pub spec fn tests_allowed_pairs(plan: Plan, cases: [Case]) -> Bool {
+  every second in 0..plan.settings.size {
+    every first in 0..second { tests_allowed_pairs_of(plan, first, second, cases) }
+  }
+}
+
 // The old cleanup left one of each different case.
 pub spec fn has_not_grown(old_cases: [Case], cases: [Case]) -> Bool {
   cases.size <= Set.of(old_cases).size
 }
 
 // Returns the first promise that `cases` would break as a replacement for `old_cases`.
+// It's for coverage.stet to find a pair that they both miss.
 pub fn find_breach(plan: Plan, old_cases: [Case], cases: [Case]) -> Breach? {
   claim (result is none)
     == (all_can_run(plan, cases)

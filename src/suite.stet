@@ -1,5 +1,6 @@
 // A suite that keeps every promise. Nothing is proved about the Python or the search, so their
 // cases are checked here, and the claims say that no Suite can skip the check.
+import ./coverage
 import ./dissolve { SearchOptions }
 import ./plan { Case, Plan }
 import ./rules
@@ -14,6 +15,8 @@ pub type Suite {
   claim rules.keeps_required(@plan, @cases)
   claim rules.keeps_pairs(@plan, @old_cases, @cases)
   claim rules.has_not_grown(@old_cases, @cases)
+  claim rules.tests_allowed_pairs(@plan, @old_cases)
+  claim rules.tests_allowed_pairs(@plan, @cases)
 
 // Starts from the old generator's cases, with one of each. Fails if they don't follow the plan.
 pub fn Suite.from_old(plan: Plan, old_cases: List<Case>) -> Suite {
@@ -21,6 +24,9 @@ pub fn Suite.from_old(plan: Plan, old_cases: List<Case>) -> Suite {
 
   cases = Set.of(old_cases).into_list()
   if rules.find_breach(plan, old_cases, cases) is some(breach) { fail breach }
+  if coverage.misses_a_pair(plan, old_cases) { fail rules.Breach.pair_missed }
+
+  proof still_tests_allowed_pairs(plan, old_cases, cases)
   Suite { plan, old_cases, cases }
 }
 
@@ -32,5 +38,11 @@ pub fn Suite.shrink(edit self, options: SearchOptions) {
     panic("the search has a bug: {breach.message}")
   }
 
+  proof still_tests_allowed_pairs(@plan, @old_cases, smaller)
   @cases = smaller
+}
+
+proof fn still_tests_allowed_pairs(plan: Plan, old_cases: [Case], cases: [Case]) {
+  require rules.tests_allowed_pairs(plan, old_cases), rules.keeps_pairs(plan, old_cases, cases)
+  claim rules.tests_allowed_pairs(plan, cases)
 }

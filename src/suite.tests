@@ -2,7 +2,8 @@ import ./old_generator
 import ./samples { every_case, forbid, plan_of }
 
 test "duplicates are dropped, and the order is kept" {
-  expect Suite.from_old(plan_of([2, 2]), [[1, 1], [0, 1], [1, 1]]).cases == [[1, 1], [0, 1]]
+  plan = Plan { ..plan_of([2, 2]), forbidden: [forbid([(1, 0)])] }
+  expect Suite.from_old(plan, [[1, 1], [0, 1], [1, 1]]).cases == [[1, 1], [0, 1]]
 }
 
 test "old cases that don't follow the plan are refused" {
@@ -10,6 +11,7 @@ test "old cases that don't follow the plan are refused" {
   expect Suite.from_old(plan, [[0, 1], [0]]) fails :not_runnable
   expect Suite.from_old(plan, [[0, 1], [1, 0]]) fails :forbidden
   expect Suite.from_old(plan, [[0, 0]]) fails :required_missing
+  expect Suite.from_old(plan, [[0, 1], [0, 0]]) fails :pair_missed
 }
 
 type Position = Int where 0 <= it <= 2
