@@ -8,7 +8,22 @@ pub type Table = List<List<Text>>
 // Both tables number the cases in this way.
 fn case_number(at: Size) -> Text { "{at + 1}" }
 
+// The row has the case's number, and then the name of each setting's value.
+spec fn shows_case(row: [Text], plan: Plan, number: Int, case: [Size]) -> Bool {
+  row.size == 1 + case.size
+    and row[0] == signed_decimal(number)
+    and every setting, value in case { row[1 + setting] == value_name(plan, setting, value) }
+}
+
+spec fn value_name(plan: Plan, setting: Int, value: Int) -> [u8] {
+  plan.settings.get(setting)?.values.get(value) else ""
+}
+
 pub fn suite_table(suite: Suite) -> Table {
+  claim result.size == 1 + suite.cases.size
+  claim result[0] == ["case"] + suite.plan.settings.map(setting => setting.name)
+  claim every at, case in suite.cases { shows_case(result[1 + at], suite.plan, at + 1, case) }
+
   var headings: List<Text> = ["case"]
   for setting in suite.plan.settings { headings.push(setting.name) }
 
