@@ -1,23 +1,16 @@
 // The tables that testers read. Each begins with a row of headings.
 import ./pair_index { cases_by_pair }
 import ./plan { Choice, Plan }
+import ./rules { cannot_be_tested }
 import ./suite { Suite }
+import ./tables {
+  case_list, pair_row, pair_rows, reason, rows_of_setting, rows_of_two, rows_of_value, shows_case,
+}
 
 pub type Table = List<List<Text>>
 
 // Both tables number the cases in this way.
 fn case_number(at: Size) -> Text { "{at + 1}" }
-
-// The row has the case's number, and then the name of each setting's value.
-spec fn shows_case(row: [Text], plan: Plan, number: Int, case: [Size]) -> Bool {
-  row.size == 1 + case.size
-    and row[0] == signed_decimal(number)
-    and every setting, value in case { row[1 + setting] == value_name(plan, setting, value) }
-}
-
-spec fn value_name(plan: Plan, setting: Int, value: Int) -> [u8] {
-  plan.settings.get(setting)?.values.get(value) else ""
-}
 
 pub fn suite_table(suite: Suite) -> Table {
   claim result.size == 1 + suite.cases.size
@@ -37,11 +30,24 @@ pub fn suite_table(suite: Suite) -> Table {
   rows
 }
 
+const pair_headings: List<Text> = ["setting 1", "value 1", "setting 2", "value 2", "tested in"]
+
 // Has a row for every pair, even one that can't be tested, so that no gap goes unnoticed.
 pub fn pair_table(suite: Suite) -> Table {
-  var rows: Table = [["setting 1", "value 1", "setting 2", "value 2", "tested in"]]
+  claim result == [pair_headings] + pair_rows(suite.plan, suite.cases)
+
+  var rows: Table = [pair_headings]
   for first in 0..suite.plan.settings.size {
+    invariant rows
+      == [pair_headings]
+        + range_list(0, first).flat_map(done => rows_of_setting(suite.plan, suite.cases, done))
+
+    spec earlier: [[[u8]]] = rows
     for second in first + 1..suite.plan.settings.size {
+      invariant rows
+        == earlier + range_list(first + 1, second)
+          .flat_map(done => rows_of_two(suite.plan, suite.cases, first, done))
+
       add_pair_rows(edit rows, suite, first, second)
     }
   }
@@ -50,11 +56,24 @@ pub fn pair_table(suite: Suite) -> Table {
 }
 
 fn add_pair_rows(edit rows: Table, suite: Suite, first: Size, second: Size) {
+  require first < second < suite.plan.settings.size
+  claim rows == old rows + rows_of_two(suite.plan, suite.cases, first, second)
+
   index = cases_by_pair(suite.cases, first, second)
   one = suite.plan.settings[first]
   other = suite.plan.settings[second]
+  spec at_start: [[[u8]]] = rows
   for x, x_name in one.values {
+    invariant rows
+      == at_start + range_list(0, x)
+        .flat_map(done => rows_of_value(suite.plan, suite.cases, first, done, second))
+
+    spec earlier: [[[u8]]] = rows
     for y, y_name in other.values {
+      invariant rows
+        == earlier
+          + range_list(0, y).map(done => pair_row(suite.plan, suite.cases, first, x, second, done))
+
       tested_in = match index.get((x, y)) {
         some(positions) => list_cases(positions)
         none => why_untested(
@@ -64,32 +83,25 @@ fn add_pair_rows(edit rows: Table, suite: Suite, first: Size, second: Size) {
         )
       }
 
-      rows.push([one.name, x_name, other.name, y_name, tested_in])
+      row: List<Text> = [one.name, x_name, other.name, y_name, tested_in]
+      prove row == pair_row(suite.plan, suite.cases, first, x, second, y)
+      rows.push(row)
     }
   }
 }
 
 // Without the word, a spreadsheet could take "1, 2" for a number or a date.
 fn list_cases(positions: [Size]) -> Text {
+  claim result == case_list(positions)
+
   word = if positions.size == 1 { "case" } else { "cases" }
   "{word} {positions.map(at => case_number(at)).join(", ")}"
 }
 
-// Some forbidden combination is the pair itself, or one of its two values alone.
-spec fn is_forbidden_outright(plan: Plan, one: Choice, other: Choice) -> Bool {
-  any combination in plan.forbidden {
-    every choice in combination { choice == one or choice == other }
-  }
-}
-
-// The old generator leaves a pair out only if every case that has it is forbidden.
 fn why_untested(plan: Plan, one: Choice, other: Choice) -> Text {
-  claim result
-    == if is_forbidden_outright(plan, one, other) {
-      "none: forbidden"
-    } else {
-      "none: every case with it is forbidden"
-    }
+  // Testers are never told to skip a pair that some allowed case has.
+  proved require cannot_be_tested(plan, one, other)
+  claim result == reason(plan, one.setting, one.value, other.setting, other.value)
 
   is_named = plan.forbidden.any(combination => combination.all(choice => [one, other].has(choice)))
   if is_named { "none: forbidden" } else { "none: every case with it is forbidden" }
