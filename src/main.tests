@@ -1,5 +1,8 @@
 // These tests run the real main, and the real Python, on a simulated machine.
+import csv
 import glue
+import json { Json }
+import random
 import server/scenarios { CommandResult, check_concurrent, read_file, run_command, write_file }
 import ./old_generator { OldGenerator }
 
@@ -146,6 +149,10 @@ test "nothing is saved if the old generator fails, or breaks the client's rules"
     OldGenerator.generate.answer_next(:failed(glue.LibraryError { message: "MemoryError" }))
     expect run_command("plan.json --out out") == failure(3, "the old generator failed: MemoryError")
 
+    OldGenerator.generate.answer_next(each(:timed_out, :canceled, :malformed))
+    expect run_command("plan.json --out out")
+      == failure(3, "the old generator failed: it gave no answer")
+
     OldGenerator.generate.answer_next(:ok([[1, 1], [1, 0]]))
     expect run_command("plan.json --out out")
       == failure(3, "the old generator's suite is wrong: a case has a forbidden combination")
@@ -163,5 +170,128 @@ test "a pair that the old generator missed isn't passed off as forbidden" with s
     OldGenerator.generate.answer_next(:ok([]))
     expect run_command("other.json --out out") == missed
     expect saved_tables() == (none, none)
+  })
+}
+
+// The rest compares the whole command with a list of every case. It knows settings and values only
+// by name, as the client and the testers do, and shares no code with the program.
+type Names = Map<Text, Text>
+
+data ClientPlan { settings: Map<Text, List<Text>>, forbidden: List<Names>, required: List<Names> }
+
+ClientPlan is Json
+
+fn has_all(case: Names, part: Names) -> Bool { part.all((name, value) => case.get(name) == value) }
+
+fn allowed_cases(plan: ClientPlan) -> List<Names> {
+  var cases: List<Names> = [Map()]
+  for name, values in plan.settings {
+    cases = cases.flat_map(case => values.map(value => {
+      var longer = copy case
+      longer[name] = value
+      longer
+    }))
+  }
+
+  cases.filter(case => not plan.forbidden.any(combination => has_all(case, combination)))
+}
+
+fn some_of(items: [Text], count: Int, edit rng: random.Rng) -> List<Text> {
+  var shuffled = copy items
+  rng.shuffle(edit shuffled)
+  shuffled.truncate(count)
+  shuffled
+}
+
+// The settings share the names of their values, and nothing is written in any particular order.
+fn random_plan(seed: Int) -> ClientPlan {
+  var rng = random.new(seed), plan = ClientPlan { settings: Map(), forbidden: [], required: [] }
+  names = some_of(["browser", "Browser", "case", "భాష", "a, b"], 2 + rng.below(4), edit rng)
+  for name in names {
+    plan.settings[name] = some_of(["on", "On", "on ", "", "1"], 1 + rng.below(4), edit rng)
+  }
+
+  for _ in 0..rng.below(8) {
+    chosen = some_of(names, [1, 2, 2, 2, 3, 3][rng.below(6)], edit rng)
+    plan.forbidden.push(
+      Map.of(chosen, name => (name, some_of(plan.settings[name], 1, edit rng)[0]))
+    )
+  }
+
+  allowed = allowed_cases(plan)
+  for _ in 0..rng.below(5) {
+    case = rng.choice(allowed) else break
+    plan.required.push(Map.of(some_of(names, names.size, edit rng), name => (name, case[name])))
+  }
+
+  plan
+}
+
+fn expected_cell(plan: ClientPlan, allowed: [Names], cases: [Names], pair: Names) -> Text {
+  if plan.forbidden.any(combination => has_all(pair, combination)) { return "none: forbidden" }
+  if not allowed.any(case => has_all(case, pair)) { return "none: every case with it is forbidden" }
+
+  var numbers = List<Text>()
+  for at, case in cases {
+    if has_all(case, pair) { numbers.push("{at + 1}") }
+  }
+
+  if numbers.size == 1 { "case {numbers[0]}" } else { "cases {numbers.join(", ")}" }
+}
+
+fn expected_pair_table(plan: ClientPlan, allowed: [Names], cases: [Names]) -> List<List<Text>> {
+  var rows: List<List<Text>> = [["setting 1", "value 1", "setting 2", "value 2", "tested in"]]
+  names = plan.settings.keys()
+  for at, first in names {
+    for second in names[at + 1..] {
+      for x in plan.settings[first] {
+        for y in plan.settings[second] {
+          pair: Names = Map.of_pairs([(first, x), (second, y)])
+          rows.push([first, x, second, y, expected_cell(plan, allowed, cases, pair)])
+        }
+      }
+    }
+  }
+
+  rows
+}
+
+fn saved_rows(name: Str) -> List<List<Text>> {
+  csv.rows(read_file("out/{name}") else panic("it wasn't saved"), ',')
+}
+
+// Checks the numbers and the headings of the saved suite, and returns its cases.
+fn saved_cases(plan: ClientPlan) -> List<Names> {
+  rows = saved_rows("suite.csv")
+  expect rows[0] == ["case"] + plan.settings.keys()
+
+  var cases = List<Names>()
+  for at, row in rows[1..] {
+    expect row[0] == "{at + 1}" and row.size == rows[0].size
+    cases.push(Map.of_pairs(List.filled_by(row.size - 1, n => (rows[0][n + 1], row[n + 1]))))
+  }
+
+  cases
+}
+
+test "the saved tables keep every rule of the client's file" (seed: Int) with scenarios {
+  plan = random_plan(seed)
+  allowed = allowed_cases(plan)
+  with_plan(json.encode(plan), () => {
+    result = run_command("plan.json --out out --effort 100")
+    if allowed.is_empty() {
+      expect result == failure(1, "plan.json: every possible case is forbidden")
+      return
+    }
+
+    expect result.exit_code == 0
+    cases = saved_cases(plan)
+    expect cases.all(case => allowed.has(case))
+    expect saved_rows("pairs.csv") == expected_pair_table(plan, allowed, cases)
+
+    var required = List<Names>()
+    for case in plan.required { required.push_unique(case) }
+    expect cases.first_items(required.size) == required
+    expect required.all(case => cases.count(each => each == case) == 1)
   })
 }

@@ -8,6 +8,7 @@ import json
 import os
 import pathlib
 import random
+import re
 import subprocess
 import sys
 import unittest
@@ -71,8 +72,12 @@ class CommandTest(unittest.TestCase):
             if not tested_in.startswith("none")
         }
         self.assertEqual(listed, tested)
-        pair_count = sum(len(a) * len(b) for a, b in itertools.combinations(settings.values(), 2))
-        self.assertEqual(len(table), pair_count)
+        every_pair = [
+            [first, x, second, y]
+            for first, second in itertools.combinations(settings, 2)
+            for x, y in itertools.product(settings[first], settings[second])
+        ]
+        self.assertEqual([row[:4] for row in table], every_pair)
         return len(old), len(cases)
 
     def test_the_example(self):
@@ -89,6 +94,24 @@ class CommandTest(unittest.TestCase):
 
     def test_long_lists_of_values(self):
         self.shrink(random_plan([60, 50, 4, 3], 20))
+
+    def test_pairs_that_are_only_ruled_out_by_many_rules_together(self):
+        # Twenty settings in a row each have to match the next.
+        plan = random_plan([3] * 24, 0)
+        for at in range(19):
+            for x, y in itertools.permutations(["v0", "v1", "v2"], 2):
+                plan["forbidden"].append({f"s{at}": x, f"s{at + 1}": y})
+        self.shrink(plan)
+
+        reasons = collections.Counter(row[4] for row in read_rows("out/pairs.csv"))
+        self.assertEqual(reasons["none: forbidden"], 19 * 6)
+        self.assertEqual(reasons["none: every case with it is forbidden"], (20 * 19 // 2 - 19) * 6)
+
+    def test_long_tables_are_printed_as_they_are_saved(self):
+        self.shrink(random_plan([40, 30, 3], 10))
+        run = subprocess.run([os.environ["PROGRAM"], "plan.json"], capture_output=True, text=True, check=True)
+        printed = [[re.split("  +", line) for line in text.splitlines()[1:]] for text in run.stdout.split("\n\n")]
+        self.assertEqual(printed, [read_rows("out/suite.csv"), read_rows("out/pairs.csv")])
 
 
 unittest.main()
