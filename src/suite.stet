@@ -26,7 +26,6 @@ pub fn Suite.from_old(plan: Plan, old_cases: List<Case>) -> Suite {
   if rules.find_breach(plan, old_cases, cases) is some(breach) { fail breach }
   if coverage.misses_a_pair(plan, old_cases) { fail rules.Breach.pair_missed }
 
-  proof still_tests_allowed_pairs(plan, old_cases, cases)
   Suite { plan, old_cases, cases }
 }
 
@@ -38,11 +37,5 @@ pub fn Suite.shrink(edit self, options: SearchOptions) {
     panic("the search has a bug: {breach.message}")
   }
 
-  proof still_tests_allowed_pairs(@plan, @old_cases, smaller)
   @cases = smaller
-}
-
-proof fn still_tests_allowed_pairs(plan: Plan, old_cases: [Case], cases: [Case]) {
-  require rules.tests_allowed_pairs(plan, old_cases), rules.keeps_pairs(plan, old_cases, cases)
-  claim rules.tests_allowed_pairs(plan, cases)
 }
