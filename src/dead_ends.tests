@@ -70,8 +70,8 @@ test "a dead end is found without trying each way to fill in the other settings"
 }
 
 test "a dead end that's reached in many orders is only worked out once" {
-  // Twelve settings can't all differ with eleven values. Trying each order would take 9! steps.
-  settings = List.filled_by(12, setting => Size(setting))
-  plan = Plan { ..plan_of(List.filled(12, Size(11))), forbidden: all_different(settings, 11) }
+  // 14 settings can't all differ with 13 values. Trying each order would take 11! steps.
+  settings = List.filled_by(14, setting => Size(setting))
+  plan = Plan { ..plan_of(List.filled(14, Size(13))), forbidden: all_different(settings, 13) }
   expect rules_out(plan, (0, 0), (1, 1))
 }
