@@ -51,7 +51,7 @@ another `--seed`.
 | 100 × 10, with 200 forbidden combinations | 572 | 305 | 1 min |
 
 The exit code is 1 for a mistake in the plan, 2 for a wrong option or a file that can't be read or
-written, and 3 if the old generator fails or its cases don't follow the plan.
+written, and 3 if the old generator fails, breaks the plan's rules or misses an allowed pair.
 
 ## What's proved, checked and tested
 **Checked on every run,** before anything is printed or saved:
@@ -60,17 +60,32 @@ written, and 3 if the old generator fails or its cases don't follow the plan.
 - Every required case is there, unchanged.
 - There are no more cases than the old suite has without its duplicates.
 - Every case gives each setting one of its values.
+- Every allowed pair is tested. If the old generator leaves a pair out, the program works out for
+  itself that every case with it is forbidden, or else it stops.
 
 **Proved:**
-- That check accepts exactly the suites that keep those five rules (src/rules.stet), and no suite
-  can skip it (src/suite.stet). It's given the plan that was read and the generator's own cases.
-- The index behind the pair table lists a case under a pair if, and only if, the case tests that
-  pair (src/pair_index.stet).
+- The plan has just the settings, forbidden combinations and required cases that are in the
+  client's file, with none lost, added or changed (src/plan.stet).
+- The check accepts exactly the suites that keep the first five rules (src/rules.stet), and never
+  one that misses an allowed pair (src/coverage.stet). No suite can skip it (src/suite.stet). It's
+  given that plan and the generator's own cases.
+- The suite's table numbers the cases from 1, and has the names of their values. The pair table has
+  one row for each pair, in the plan's order, with the numbers of exactly the cases that test it
+  (src/tables.stet).
+- A row says "none" only if no allowed case has the pair. It then says "none: forbidden" exactly
+  when a forbidden combination is that pair, or one of its values alone.
+- Once the check has passed, a plan is refused with "every possible case is forbidden" if, and only
+  if, that's true.
+- Whenever the search runs, it's given the `--effort` and `--seed` that were asked for.
 
 **Only tested:**
-- That the search passes the check, and how small its suites are. If it ever failed the check, the
-  program would stop with no output.
-- That the old generator covers every allowed pair. The table takes its word when it says that
-  every case with a pair is forbidden.
-- Reading the plan's names, and writing the tables with names and case numbers.
+- That a valid plan gets a suite. It has to be accepted, the old generator and the search have to
+  pass the check, and the check has to recognize each pair that can't be tested. If any of those
+  failed, the program would stop with no output.
+- That a plan with a mistake in it gets the right message.
+- How small the suites are, what the search does with its effort and seed, and that required cases
+  come first.
+- Printing the tables, and saving them as CSV. The proofs stop at the text of each cell. Names that
+  differ only in trailing spaces or unprintable characters look alike in print. The CSV has them
+  in full.
 - That a saved table belongs to the suite beside it, even after a crash or two runs at once.
