@@ -52,6 +52,13 @@ test "a plan that's missing or wrong is refused" with scenarios {
   })
 }
 
+test "a stray space doesn't get a forbidden combination into the suite" with scenarios {
+  with_plan(small_plan.replace(`"Edge", "Safari"`, `"Edge", "Safari", "Safari "`), () => {
+    expect run_command("plan.json")
+      == failure(1, `plan.json: values 2 and 3 of "browser" both look like "Safari"`)
+  })
+}
+
 test "a plan that allows no case is refused" with scenarios {
   with_plan(`{"settings": {"a": ["x"], "b": ["y"]}, "forbidden": [{"b": "y"}]}`, () => {
     expect run_command("plan.json") == failure(1, "plan.json: every possible case is forbidden")
