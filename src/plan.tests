@@ -1,3 +1,5 @@
+import random
+import unicode
 import ./samples { forbid }
 
 const two_settings = `"settings": {"browser": ["Edge", "Safari"], "account": ["guest", "admin"]}`
@@ -83,4 +85,48 @@ test "a required case has to be whole and allowed" {
 test "a mistake in the JSON says where it is" {
   expect refusal("\{\"settings\":\n\{\"version\": [10]}}") == "settings.version[0] must be a string"
   expect refusal("\{\n\n,}") == "must be JSON, but has a syntax error at line 3, column 1"
+}
+
+// Whether both names may be one setting's values, and whether they may be two settings' names.
+fn are_accepted(one: Text, other: Text) -> (Bool, Bool) {
+  as_values = PlanFile { settings: Map.of_pairs([("a", [one, other]), ("b", ["x"])]) }
+  as_names = PlanFile { settings: Map.of_pairs([(one, ["x"]), (other, ["x"])]) }
+  (refusal(json.encode(as_values)) is none, refusal(json.encode(as_names)) is none)
+}
+
+const unseen: List<Text> = ["", "", "", "\u{200b}", "\u{200e}", "\u{ad}", "\u{feff}"]
+const gaps: List<Text> = [" ", " ", "  ", "\u{a0}", "\u{3000}", "\t", "\r\n"]
+
+fn pick(items: [Text], edit rng: random.Rng) -> Text { items[rng.below(items.size)] }
+
+// One of the ways that a name might arrive, after it's been typed or pasted.
+fn as_typed(name: Str, edit rng: random.Rng) -> Text {
+  var typed = pick(unseen + gaps, edit rng)
+  for c in name.chars {
+    letter = "{c}"
+    typed.add(pick(if c == ' ' { gaps } else { [letter, unicode.nfd(letter)] }, edit rng))
+    typed.add(pick(unseen, edit rng))
+  }
+
+  typed + pick(unseen + gaps, edit rng)
+}
+
+test "two names are accepted together just when a tester can tell them apart" (seed: Int) {
+  names: List<Text> = ["", "on", "On", "o n", "café", "cafe", "భాష", "భాషై", "1 23", "12 3"]
+  var rng = random.new(seed)
+  for one in names {
+    for other in names {
+      differ = one != other
+      expect are_accepted(as_typed(one, edit rng), as_typed(other, edit rng)) == (differ, differ)
+    }
+  }
+}
+
+test "names that are printed alike are never accepted together" (start: Text, c: Char) {
+  printed = unicode.format_table([["{start}{c}"]], [])
+  for end in ["", " ", "\t", "\u{1b}", "\u{200f}", "\u{202e}", "\u{fffd}"] {
+    if unicode.trim(unicode.format_table([[start + end]], [])) == unicode.trim(printed) {
+      expect are_accepted("{start}{c}", start + end) == (false, false)
+    }
+  }
 }
