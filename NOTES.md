@@ -11,6 +11,10 @@ SPEC.md leaves these open. Each has the answer that the program gives today.
 - **What is an "obvious duplicate"?** A case that's the same as an earlier one in every setting.
 - **What if the old generator misses an allowed pair?** The run fails with exit code 3, and gives no
   suite. Adding a case for that pair could make the suite grow.
+- **May two values, or two settings, have names that look alike,** such as "Safari" and "Safari "?
+  No, the plan is refused, since a tester could take an allowed case for a forbidden one. To test a
+  stray space on purpose, say so in the name. Letters that only resemble each other, such as Latin
+  and Cyrillic "a", aren't caught.
 
 ## Rules that must always hold
 1. Every pair that the old suite tested is still tested.
@@ -24,8 +28,11 @@ SPEC.md leaves these open. Each has the answer that the program gives today.
 
 ## Other rules
 - A plan is refused if it has fewer than two settings, a setting with no values, a value or a name
-  that's repeated, an empty forbidden combination, a name that isn't known, or no allowed case.
+  that's repeated or looks like another, an empty forbidden combination, a name that isn't known, or
+  no allowed case.
 - Names have to match exactly, including capitals and spaces.
+- Two names look alike if they differ only in spaces at their ends, the width of a gap between words,
+  invisible characters or how an accent was typed. A control character counts as a space.
 - Required cases come first, in the plan's order. One that's listed twice appears once.
 - The pair table has every pair, in the plan's order. One that can't be tested says why.
 - The sizes of the old and new suites go to standard error.

@@ -65,7 +65,8 @@ written, and 3 if the old generator fails, breaks the plan's rules or misses an 
 
 **Proved:**
 - The plan has just the settings, forbidden combinations and required cases that are in the
-  client's file, with none lost, added or changed (src/plan.stet).
+  client's file, with none lost, added or changed (src/plan.stet). No two settings, and no two
+  values of one setting, have names that look alike.
 - The check accepts exactly the suites that keep the first five rules (src/rules.stet), and never
   one that misses an allowed pair (src/coverage.stet). No suite can skip it (src/suite.stet). It's
   given that plan and the generator's own cases.
@@ -83,9 +84,8 @@ written, and 3 if the old generator fails, breaks the plan's rules or misses an 
   pass the check, and the check has to recognize each pair that can't be tested. If any of those
   failed, the program would stop with no output.
 - That a plan with a mistake in it gets the right message.
+- Which names count as looking alike.
 - How small the suites are, what the search does with its effort and seed, and that required cases
   come first.
-- Printing the tables, and saving them as CSV. The proofs stop at the text of each cell. Names that
-  differ only in trailing spaces or unprintable characters look alike in print. The CSV has them
-  in full.
+- Printing the tables, and saving them as CSV. The proofs stop at the text of each cell.
 - That a saved table belongs to the suite beside it, even after a crash or two runs at once.

@@ -211,11 +211,11 @@ fn some_of(items: [Text], count: Int, edit rng: random.Rng) -> List<Text> {
 }
 
 // The settings share the names of their values, and nothing is written in any particular order.
-fn random_plan(seed: Int) -> ClientPlan {
+fn random_plan(seed: Int, padded: Text) -> ClientPlan {
   var rng = random.new(seed), plan = ClientPlan { settings: Map(), forbidden: [], required: [] }
   names = some_of(["browser", "Browser", "case", "భాష", "a, b"], 2 + rng.below(4), edit rng)
   for name in names {
-    plan.settings[name] = some_of(["on", "On", "on ", "", "1"], 1 + rng.below(4), edit rng)
+    plan.settings[name] = some_of(["on", "On", padded, "", "1"], 1 + rng.below(4), edit rng)
   }
 
   for _ in 0..rng.below(8) {
@@ -282,7 +282,12 @@ fn saved_cases(plan: ClientPlan) -> List<Names> {
 }
 
 test "the saved tables keep every rule of the client's file" (seed: Int) with scenarios {
-  plan = random_plan(seed)
+  var plan = random_plan(seed, padded: "on ")
+  if plan.settings.any((_, values) => values.has("on") and values.has("on ")) {
+    expect Plan.read(json.encode(plan)) fails InvalidPlan { .. }
+    plan = random_plan(seed, padded: "off ")
+  }
+
   allowed = allowed_cases(plan)
   with_plan(json.encode(plan), () => {
     result = run_command("plan.json --out out --effort 100")

@@ -1,6 +1,7 @@
 // What the client asks for. Names are turned into positions here, and the rest of the program
 // works with those.
 import json { Json }
+import ./look_alikes { appearance, find_look_alikes }
 
 pub data Setting { name: Text, values: List<Text> }
 
@@ -75,11 +76,11 @@ spec fn is_case_as_written(settings: [Setting], case: [Size], names: Map<Text, T
     }
 }
 
-// A name stands for just one position. Otherwise a case could get around a forbidden combination,
-// by way of another value with the same name.
+// A name stands for just one position, even to someone who reads it in a table. Otherwise a case
+// could get around a forbidden combination, by way of another value that looks the same.
 pub spec fn has_distinct_names(settings: [Setting]) -> Bool {
-  settings.all_distinct(setting => setting.name)
-    and every setting in settings { setting.values.all_distinct(value => value) }
+  settings.all_distinct(setting => appearance(setting.name))
+    and every setting in settings { setting.values.all_distinct(value => appearance(value)) }
 }
 
 pub fn Plan.read(source: [u8]) -> Plan {
@@ -136,21 +137,34 @@ fn read_settings(written: Map<Text, List<Text>>) -> List<Setting> {
     fail InvalidPlan { message: "it takes two settings to make a pair" }
   }
 
+  names = written.keys()
+  if find_look_alikes(names) is some((first, second)) {
+    places = "settings {first + 1} and {second + 1}"
+    fail InvalidPlan { message: "{places} both look like \"{appearance(names[first])}\"" }
+  }
+
   var settings = List<Setting>()
   for name, values in written {
     if values.is_empty() { fail InvalidPlan { message: "\"{name}\" has no values" } }
-
-    var seen = Set<Text>()
-    for value in values {
-      if not seen.add(value) {
-        fail InvalidPlan { message: "\"{name}\" lists \"{value}\" twice" }
-      }
+    if find_look_alikes(values) is some((first, second)) {
+      fail describe_repeat(name, values, first, second)
     }
 
     settings.push(Setting { name, values })
   }
 
   settings
+}
+
+// What sets two look-alikes apart can't be seen, so they're named by their places in the list.
+fn describe_repeat(name: Str, values: [Text], first: Size, second: Size) -> InvalidPlan {
+  value = values[first]
+  if value == values[second] {
+    return InvalidPlan { message: "\"{name}\" lists \"{value}\" twice" }
+  }
+
+  places = "values {first + 1} and {second + 1} of \"{name}\""
+  InvalidPlan { message: "{places} both look like \"{appearance(value)}\"" }
 }
 
 fn read_case(settings: [Setting], names: Map<Text, Text>, place: Str) -> Case {

@@ -48,6 +48,8 @@ test "settings that can't be paired are refused" {
   expect refusal(`{"settings": {"a": ["x"], "b": []}}`) == `"b" has no values`
   expect refusal(`{"settings": {"a": ["x", "x"], "b": ["x"]}}`) == `"a" lists "x" twice`
   expect refusal(`{"settings": {"a": ["x"], "b": ["x"], "a": ["y"]}}`) is not none
+  expect refusal(`{"settings": {"a ": ["x"], "b": ["x"], "a": ["y"]}}`)
+    == `settings 1 and 3 both look like "a"`
 }
 
 test "a slip in a forbidden combination is refused, and not ignored" {
