@@ -88,6 +88,13 @@ class CommandTest(unittest.TestCase):
         settings = {"భాష": ["తెలుగు", "اردو"], "account, type": ['the "gold" tier', "two\nlines"]}
         self.assertEqual(self.shrink({"settings": settings, "forbidden": [], "required": []}), (4, 4))
 
+    def test_a_private_table_stays_private(self):
+        plan = random_plan([2, 2], 0)
+        self.shrink(plan)
+        os.chmod("out/pairs.csv", 0o600)
+        self.shrink(plan)
+        self.assertEqual(oct(os.stat("out/pairs.csv").st_mode & 0o777), "0o600")
+
     def test_a_large_plan_loses_a_quarter_of_its_cases(self):
         old_size, size = self.shrink(random_plan([10] * 30, 100))
         self.assertLess(size, old_size * 3 / 4)
