@@ -42,6 +42,9 @@ claim before dissolve.shrink(_, _, search) {
   }
 }
 
+// A file is only ever changed by `io.save`, which keeps its permissions and any link to it.
+claim never uses files except [files.read, io.make_folders, io.lock, io.save]
+
 fn run(options: Options) {
   plan = Plan.read(io.read(options.plan.path()))
   var suite = Suite.from_old(plan, old_generator.generate_cases(plan))

@@ -9,6 +9,7 @@ import os
 import pathlib
 import random
 import re
+import shutil
 import subprocess
 import sys
 import unittest
@@ -94,6 +95,25 @@ class CommandTest(unittest.TestCase):
         os.chmod("out/pairs.csv", 0o600)
         self.shrink(plan)
         self.assertEqual(oct(os.stat("out/pairs.csv").st_mode & 0o777), "0o600")
+
+    def test_a_second_run_changes_only_what_the_files_say(self):
+        def details():
+            return {path.name: path.lstat().st_mode for path in out.iterdir()}
+
+        out = pathlib.Path("out")
+        self.addCleanup(shutil.rmtree, out)
+        for name, mode, is_link in itertools.product(["suite.csv", "pairs.csv"], [0o640, 0o666], [False, True]):
+            with self.subTest(name=name, mode=oct(mode), is_link=is_link):
+                shutil.rmtree(out, ignore_errors=True)
+                self.shrink(random_plan([2, 2], 0))
+                (out / name).chmod(mode)
+                if is_link:
+                    (out / name).rename(out / "linked.csv")
+                    (out / name).symlink_to("linked.csv")
+
+                before = details()
+                self.shrink(random_plan([3, 3], 0))
+                self.assertEqual(details(), before)
 
     def test_a_large_plan_loses_a_quarter_of_its_cases(self):
         old_size, size = self.shrink(random_plan([10] * 30, 100))
