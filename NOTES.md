@@ -36,6 +36,7 @@ SPEC.md leaves these open. Each has the answer that the program gives today.
 - Required cases come first, in the plan's order. One that's listed twice appears once.
 - The pair table has every pair, in the plan's order. One that can't be tested says why.
 - The sizes of the old and new suites go to standard error.
-- `--out` makes its folder, and replaces both files. A run that's cut short may leave no pairs.csv.
+- `--out` makes its folder, and replaces what's in both files, which keep their permissions. If a
+  run fails or is cut short while it saves, pairs.csv may have just a line that says to run again.
 - The CSV files are for spreadsheets. They begin with a byte-order mark, and a cell that would be
   run as a formula or changed as a number, such as `=1+1` or `10.10`, has a `'` before it.

@@ -120,6 +120,7 @@ fn saved_tables() -> (Text?, Text?) { (read_file("out/suite.csv"), read_file("ou
 
 const other_suite = "\u{feff}case,a,b\r\n1,x,y\r\n"
 const other_pairs = "\u{feff}setting 1,value 1,setting 2,value 2,tested in\r\na,x,b,y,case 1\r\n"
+const notice = "\u{feff}This table wasn't saved. Run the command again.\r\n"
 
 test "--out saves both tables, in place of an earlier run's" with scenarios {
   with_plan(small_plan, () => {
@@ -146,7 +147,7 @@ test "whatever fails, a saved table belongs to the suite beside it" with scenari
     result = simulate(() => run_command("other.json --out out"))
     (suite, pairs) = saved_tables()
     expect suite == old_suite or suite == other_suite
-    expect pairs is none or pairs == if suite == old_suite { old_pairs } else { other_pairs }
+    expect pairs == notice or pairs == if suite == old_suite { old_pairs } else { other_pairs }
     expect result.exit_code != 0 or (suite == other_suite and pairs == other_pairs)
   })
 }

@@ -17,9 +17,9 @@ pub fn save(suite: Suite, folder: Path) {
   io.make_folders(folder)
   _lock = io.lock("{folder}/")
 
-  // An earlier run's table would send testers to the wrong cases, so it goes first. If this run is
-  // cut short, the table is then missing, and never wrong.
-  io.remove("{folder}/pairs.csv")
+  // An earlier run's table would send testers to the wrong cases, so a notice takes its place
+  // first. If this run is cut short, the table is then missing, and never wrong.
+  io.save("{folder}/pairs.csv", as_csv([["This table wasn't saved. Run the command again."]]))
   io.save("{folder}/suite.csv", cases)
   io.save("{folder}/pairs.csv", pairs)
 }
