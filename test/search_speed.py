@@ -49,5 +49,14 @@ class SearchSpeedTest(unittest.TestCase):
     def test_countries_that_each_have_a_currency_or_two(self):
         self.check_rules_cost_little(table_plan([50, 30, 10, 6, 4], tied=1, most_rows=2))
 
+    def test_tables_of_any_width(self):
+        for value_counts, tied, most_rows in [
+            ([40, 40, 6, 4], 1, 6),
+            ([15, 10, 8, 6, 4], 2, 4),
+            ([8, 6, 5, 4, 4, 3], 3, 10),
+        ]:
+            with self.subTest(value_counts=value_counts, tied=tied):
+                self.check_rules_cost_little(table_plan(value_counts, tied, most_rows))
+
 
 unittest.main()
