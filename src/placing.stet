@@ -1,21 +1,25 @@
 // Writes a pair into a case without making the case forbidden.
 import random { Rng }
+import ./forbidden_tree { ForbiddenTree }
 import ./pairs { Pair }
-import ./plan { Case, Choice, Combination, Plan, has_combination }
+import ./plan { Case, Choice, Combination, Plan }
 
 pub type Placer {
-  value_counts: List<Size>,
-  // A new choice can only complete one of the combinations that have it.
-  forbidden_with: Map<Choice, List<Combination>>,
+  // A new choice can only complete one of the combinations that have it, so each value of each
+  // setting has a tree of those.
+  forbidden_with: List<List<ForbiddenTree>>,
 }
 
 pub fn Placer.new(plan: Plan) -> Placer {
-  var forbidden_with = Map<Choice, List<Combination>>()
+  var forbidden_with = plan.settings.map(setting => setting.values.map(_ => ForbiddenTree.new()))
   for combination in plan.forbidden {
-    for choice in combination { forbidden_with.get_or_insert(choice, []).push(combination) }
+    for choice in combination {
+      others = combination.filter(each => each != choice).sorted()
+      forbidden_with[choice.setting][choice.value].add(others, combination)
+    }
   }
 
-  Placer { value_counts: plan.settings.map(setting => Size(setting.values.size)), forbidden_with }
+  Placer { forbidden_with }
 }
 
 // Returns an allowed case with the pair in it. Where the rules need other settings to follow, as
@@ -34,10 +38,10 @@ pub fn Placer.with_pair(self, allowed: Case, pair: Pair, edit rng: Rng) -> Case?
   case
 }
 
-fn Placer.find_forbidden(self, case: [Size], made: [Choice]) -> read Combination? {
+fn Placer.find_forbidden(self, case: [Size], made: [Choice]) -> [Choice]? {
   for choice in made {
-    combinations = @forbidden_with.get(choice) else continue
-    if combinations.first_where(each => has_combination(case, each)) is some(found) { return found }
+    tree = @forbidden_with[choice.setting][choice.value]
+    if tree.find(setting => case[setting]) is some(found) { return found }
   }
 
   none
@@ -48,7 +52,7 @@ fn Placer.ways_out(self, combination: [Choice], made: [Choice]) -> List<Choice> 
   var ways = List<Choice>()
   for held in combination {
     if made.has(held) { continue }
-    for value in 0..@value_counts[held.setting] {
+    for value in 0..@forbidden_with[held.setting].size {
       choice = Choice { setting: held.setting, value }
       if choice != held and not @clashes(choice, made) { ways.push(choice) }
     }
@@ -58,6 +62,6 @@ fn Placer.ways_out(self, combination: [Choice], made: [Choice]) -> List<Choice> 
 }
 
 fn Placer.clashes(self, choice: Choice, made: [Choice]) -> Bool {
-  combinations = @forbidden_with.get(choice) else return false
-  combinations.any(combination => combination.all(each => each == choice or made.has(each)))
+  tree = @forbidden_with[choice.setting][choice.value]
+  tree.find(setting => made.first_where(each => each.setting == setting)?.value) is not none
 }
