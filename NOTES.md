@@ -15,6 +15,13 @@ SPEC.md leaves these open. Each has the answer that the program gives today.
   No, the plan is refused, since a tester could take an allowed case for a forbidden one. To test a
   stray space on purpose, say so in the name. Letters that only resemble each other, such as Latin
   and Cyrillic "a", aren't caught.
+- **Should a run have a time limit?** It has none, and shows no progress. A plan takes minutes if
+  its rules are very tangled, as with 150 rules over 40 on/off settings, or if 100 settings each
+  depend on the next. With a chain of 300, the old generator runs out of stack, and the run fails
+  with exit code 3. A limit would also stop plans that were about to finish.
+- **Should the CSV files mark every value that has a digit?** They don't, so a spreadsheet may show
+  `DEC25`, `May 2024` or `12 AM` as a date or a time. Marking them all would stop that, but Excel
+  would then show `'Windows 11`.
 
 ## Rules that must always hold
 1. Every pair that the old suite tested is still tested.
@@ -39,4 +46,5 @@ SPEC.md leaves these open. Each has the answer that the program gives today.
 - `--out` makes its folder, and replaces what's in both files, which keep their permissions. If a
   run fails or is cut short while it saves, pairs.csv may have just a line that says to run again.
 - The CSV files are for spreadsheets. They begin with a byte-order mark, and a cell that would be
-  run as a formula or changed as a number, such as `=1+1` or `10.10`, has a `'` before it.
+  run as a formula or changed as a number, such as `=1+1` or `10.10`, has a `'` before it. A date
+  or a time that's written with letters doesn't, and nor does `₹500`.

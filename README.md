@@ -85,7 +85,9 @@ written, and 3 if the old generator fails, breaks the plan's rules or misses an 
   failed, the program would stop with no output.
 - That a plan with a mistake in it gets the right message.
 - Which names count as looking alike.
-- How small the suites are, what the search does with its effort and seed, and that required cases
-  come first.
-- Printing the tables, and saving them as CSV. The proofs stop at the text of each cell.
-- That a saved table belongs to the suite beside it, even after a crash or two runs at once.
+- How small the suites are, how fast the search is, what it does with its effort and seed, and that
+  required cases come first.
+- Printing the tables, and saving them as CSV. The proofs stop at the text of each cell, and a
+  spreadsheet may show a value such as `DEC25` as a date (NOTES.md).
+- That a saved table belongs to the suite beside it, even after a crash or two runs at once, and
+  that both files keep their permissions.
