@@ -38,8 +38,8 @@ SPEC.md leaves these open. Each has the answer that the program gives today.
   that's repeated or looks like another, an empty forbidden combination, a name that isn't known, or
   no allowed case.
 - Names have to match exactly, including capitals and spaces.
-- Two names look alike if they differ only in spaces at their ends, the width of a gap between words,
-  invisible characters or how an accent was typed. A control character counts as a space.
+- Two names look alike if they differ only in spaces at their ends, the width of a gap between
+  words, invisible characters or how an accent was typed. A control character counts as a space.
 - Required cases come first, in the plan's order. One that's listed twice appears once.
 - The pair table has every pair, in the plan's order. One that can't be tested says why.
 - The sizes of the old and new suites go to standard error.
