@@ -1,46 +1,46 @@
 # Notes
 
 ## Open questions
-SPEC.md leaves these open. Each has the answer that the program gives today.
+The ticket for `--keep` leaves these open. Each has the answer that the program gives today.
 
-- **Is a pair allowed if no rule names it, but every case that has it would be forbidden?** No.
-  Nobody could run such a case, so the pair goes untested, and the table says so.
-- **What if the client requires a case that they also forbid?** The plan is refused, since one of
-  the two promises would have to be broken.
-- **Can a required case leave a setting open?** No. It couldn't then "remain unchanged".
-- **What is an "obvious duplicate"?** A case that's the same as an earlier one in every setting.
-- **What if the old generator misses an allowed pair?** The run fails with exit code 3, and gives no
-  suite. Adding a case for that pair could make the suite grow.
-- **May two values, or two settings, have names that look alike,** such as "Safari" and "Safari "?
-  No, the plan is refused, since a tester could take an allowed case for a forbidden one. To test a
-  stray space on purpose, say so in the name. Letters that only resemble each other, such as Latin
-  and Cyrillic "a", aren't caught.
-- **Should a run have a time limit?** It has none, and shows no progress. A plan takes minutes if
-  its rules are very tangled, as with 150 rules over 40 on/off settings, or if 100 settings each
-  depend on the next. With a chain of 300, the old generator runs out of stack, and the run fails
-  with exit code 3. A limit would also stop plans that were about to finish.
-- **Should the CSV files mark every value that has a digit?** They don't, so a spreadsheet may show
-  `DEC25`, `May 2024` or `12 AM` as a date or a time. Marking them all would stop that, but Excel
-  would then show `'Windows 11`.
+- **Is a blank line in FILE a row of the wrong length?** No, it's skipped, since editors often
+  leave one at the end. A row of empty cells is refused, since it has no case number.
+- **Is a FILE that isn't UTF-8 malformed, or unreadable?** Malformed, so the exit code is 1, as it
+  is for such a plan. The message names the line.
+- **If several of a case's values aren't in the plan, which is named?** The first in the plan's
+  order of settings, so that the order of FILE's columns makes no difference.
 
 ## Rules that must always hold
 1. Every pair that the old suite tested is still tested.
 2. No case has a combination that the client has forbidden.
 3. Every case that the client requires is in the suite, unchanged.
-4. The suite never has more cases than the old one had after its cleanup.
+4. The suite never has more cases than the old one had after its cleanup. With `--keep`, the earlier
+   cases that the plan still allows are counted with the old one's.
 5. Every case can be run: it gives each setting one of that setting's values.
 6. The table sends a tester to exactly the cases that test a pair.
 7. Every allowed pair is tested. Nobody is told that a pair, or a whole plan, can't be tested unless
    that's so, and the reason that's given is true.
+8. With `--keep FILE`, a number in FILE never goes to a different case. It's either reported as
+   retired, for a true reason, or has the same value as before for each setting that FILE has.
+9. With an unchanged plan, keeping a saved suite gives the same two tables.
 
 ## Other rules
+- A pair isn't allowed if every case that has it would be forbidden, even if no rule names it.
+- A plan is refused if a required case is forbidden, or leaves a setting open.
+- An "obvious duplicate" is a case that's the same as an earlier one in every setting.
+- If the old generator misses an allowed pair, the run fails with exit code 3, even with `--keep`.
+- A run has no time limit, and shows no progress. A plan takes minutes if its rules are very
+  tangled, as with 150 rules over 40 on/off settings, or if 100 settings each depend on the next.
+  With a chain of 300, the old generator runs out of stack, and the run fails with exit code 3.
 - A plan is refused if it has fewer than two settings, a setting with no values, a value or a name
   that's repeated or looks like another, an empty forbidden combination, a name that isn't known, or
   no allowed case.
 - Names have to match exactly, including capitals and spaces.
 - Two names look alike if they differ only in spaces at their ends, the width of a gap between
   words, invisible characters or how an accent was typed. A control character counts as a space.
-- Required cases come first, in the plan's order. One that's listed twice appears once.
+  Letters that only resemble each other, such as Latin and Cyrillic "a", don't count.
+- Without `--keep`, required cases come first, in the plan's order.
+- A required case that's listed twice appears once, and takes at most one earlier case.
 - The pair table has every pair, in the plan's order. One that can't be tested says why.
 - The sizes of the old and new suites go to standard error.
 - `--out` makes its folder, and replaces what's in both files, which keep their permissions. If a
@@ -48,3 +48,29 @@ SPEC.md leaves these open. Each has the answer that the program gives today.
 - The CSV files are for spreadsheets. They begin with a byte-order mark, and a cell that would be
   run as a formula or changed as a number, such as `=1+1` or `10.10`, has a `'` before it. A date
   or a time that's written with letters doesn't, and nor does `₹500`.
+
+With `--keep FILE`:
+- FILE is read without the `'` that was put before a cell. Its byte-order mark is optional, and its
+  lines end in LF or CR LF. Its first column is `case`. The other columns, and the rows, come in any
+  order. FILE may be the one that `--out` replaces.
+- A case number is plain digits, of any length, so `007` is case 7. Numbers may have gaps.
+- A column that names no setting is dropped, and a setting with no column is new. FILE is refused if
+  there are both, and for malformed CSV, a wrong first heading, two columns for one setting, a row
+  of the wrong length, or a case number that's repeated or isn't a positive whole number.
+- The suite is what these steps give:
+  1. An earlier case is retired if one of its values isn't in the plan, or if it's forbidden
+     whatever values the new settings take.
+  2. Each required case, in the plan's order, takes the lowest-numbered earlier case, not yet taken,
+     that agrees with it in every setting that FILE has. If there's none, it's added.
+  3. The other earlier cases get values for the new settings, and cases are added until every
+     allowed pair is tested. Both are chosen so that few are added, and each one that's added here
+     tests a pair that no other case does.
+  4. From the highest number down, an earlier case that no required case took is retired if the
+     other remaining cases test all of its pairs.
+- Added cases are numbered on from the highest in FILE, even if that's retired: first the required,
+  in the plan's order, then the rest, sorted by the plan's order of values, first setting first.
+  Both tables list the numbers in rising order.
+- Standard error gives dropped columns, then retired cases by number, each with the first reason
+  that applies, then the sizes. A control character in a name is escaped there, as in `\x0a`.
+- With `--out`, the retired cases are reported before anything is saved, so that a save that's cut
+  short can't hide them. Runs that save in one folder take turns, from before FILE is read.
