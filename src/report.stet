@@ -1,4 +1,5 @@
 // The tables that testers read. Each begins with a row of headings.
+import ./case_number { CaseNumber }
 import ./pair_index { cases_by_pair }
 import ./plan { Choice, Plan }
 import ./rules { cannot_be_tested }
@@ -9,20 +10,19 @@ import ./tables {
 
 pub type Table = List<List<Text>>
 
-// Both tables number the cases in this way.
-fn case_number(at: Size) -> Text { "{at + 1}" }
-
 pub fn suite_table(suite: Suite) -> Table {
   claim result.size == 1 + suite.cases.size
   claim result[0] == ["case"] + suite.plan.settings.map(setting => setting.name)
-  claim every at, case in suite.cases { shows_case(result[1 + at], suite.plan, at + 1, case) }
+  claim every at, case in suite.cases {
+    shows_case(result[1 + at], suite.plan, suite.numbers[at].value(), case)
+  }
 
   var headings: List<Text> = ["case"]
   for setting in suite.plan.settings { headings.push(setting.name) }
 
   var rows: Table = [headings]
   for at, case in suite.cases {
-    var row: List<Text> = [case_number(at)]
+    var row: List<Text> = [suite.numbers[at].decimal()]
     for setting, value in case { row.push(suite.plan.settings[setting].values[value]) }
     rows.push(row)
   }
@@ -34,19 +34,17 @@ const pair_headings: List<Text> = ["setting 1", "value 1", "setting 2", "value 2
 
 // Has a row for every pair, even one that can't be tested, so that no gap goes unnoticed.
 pub fn pair_table(suite: Suite) -> Table {
-  claim result == [pair_headings] + pair_rows(suite.plan, suite.cases)
+  claim result == [pair_headings] + pair_rows(suite)
 
   var rows: Table = [pair_headings]
   for first in 0..suite.plan.settings.size {
     invariant rows
-      == [pair_headings]
-        + range_list(0, first).flat_map(done => rows_of_setting(suite.plan, suite.cases, done))
+      == [pair_headings] + range_list(0, first).flat_map(done => rows_of_setting(suite, done))
 
     spec earlier: [[[u8]]] = rows
     for second in first + 1..suite.plan.settings.size {
       invariant rows
-        == earlier + range_list(first + 1, second)
-          .flat_map(done => rows_of_two(suite.plan, suite.cases, first, done))
+        == earlier + range_list(first + 1, second).flat_map(done => rows_of_two(suite, first, done))
 
       add_pair_rows(edit rows, suite, first, second)
     }
@@ -57,7 +55,7 @@ pub fn pair_table(suite: Suite) -> Table {
 
 fn add_pair_rows(edit rows: Table, suite: Suite, first: Size, second: Size) {
   require first < second < suite.plan.settings.size
-  claim rows == old rows + rows_of_two(suite.plan, suite.cases, first, second)
+  claim rows == old rows + rows_of_two(suite, first, second)
 
   index = cases_by_pair(suite.cases, first, second)
   one = suite.plan.settings[first]
@@ -65,17 +63,15 @@ fn add_pair_rows(edit rows: Table, suite: Suite, first: Size, second: Size) {
   spec at_start: [[[u8]]] = rows
   for x, x_name in one.values {
     invariant rows
-      == at_start + range_list(0, x)
-        .flat_map(done => rows_of_value(suite.plan, suite.cases, first, done, second))
+      == at_start + range_list(0, x).flat_map(done => rows_of_value(suite, first, done, second))
 
     spec earlier: [[[u8]]] = rows
     for y, y_name in other.values {
       invariant rows
-        == earlier
-          + range_list(0, y).map(done => pair_row(suite.plan, suite.cases, first, x, second, done))
+        == earlier + range_list(0, y).map(done => pair_row(suite, first, x, second, done))
 
       tested_in = match index.get((x, y)) {
-        some(positions) => list_cases(positions)
+        some(positions) => list_cases(suite.numbers, positions)
         none => why_untested(
           suite.plan,
           Choice { setting: first, value: x },
@@ -84,18 +80,18 @@ fn add_pair_rows(edit rows: Table, suite: Suite, first: Size, second: Size) {
       }
 
       row: List<Text> = [one.name, x_name, other.name, y_name, tested_in]
-      prove row == pair_row(suite.plan, suite.cases, first, x, second, y)
+      prove row == pair_row(suite, first, x, second, y)
       rows.push(row)
     }
   }
 }
 
 // Without the word, a spreadsheet could take "1, 2" for a number or a date.
-fn list_cases(positions: [Size]) -> Text {
-  claim result == case_list(positions)
+fn list_cases(numbers: [CaseNumber], positions: [Size]) -> Text {
+  claim result == case_list(numbers, positions)
 
   word = if positions.size == 1 { "case" } else { "cases" }
-  "{word} {positions.map(at => case_number(at)).join(", ")}"
+  "{word} {positions.map(at => numbers[at].decimal()).join(", ")}"
 }
 
 fn why_untested(plan: Plan, one: Choice, other: Choice) -> Text {
