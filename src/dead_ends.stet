@@ -1,9 +1,10 @@
-// Shows that a pair can't be tested, without taking the old generator's word for it.
+// Shows that a pair can't be tested, without taking the old generator's word for it, or that an
+// earlier case is forbidden whatever values the new settings take.
 //
 // In the worst case that means trying every case. This takes the same shortcuts as the generator's
 // own solver, so that it keeps up on any plan that the generator can work out.
 import ./plan { Case, Choice, Combination, Plan }
-import ./rules { avoids, cannot_be_tested, is_whole, makes_choice }
+import ./rules { avoids, cannot_be_tested, is_allowed, is_whole, makes_choice }
 
 // Whatever value each setting gets, the case has one of these combinations.
 spec fn is_dead_end(plan: Plan, forbidden: [Combination]) -> Bool {
@@ -32,6 +33,45 @@ pub fn DeadEnds.rules_out(edit self, one: Choice, other: Choice) -> Bool {
   claim if result { cannot_be_tested(@plan, one, other) }
 
   @check(after_choosing(after_choosing(@plan.forbidden, one), other))
+}
+
+// Returns an allowed case that makes all of these choices. Only a none is proved to be right.
+pub fn DeadEnds.complete(edit self, choices: [Choice]) -> Case? {
+  claim @plan == old @plan
+  claim if result is none {
+    every case: Case {
+      if choices.all(choice => makes_choice(case, choice)) { not is_allowed(@plan, case) }
+    }
+  }
+
+  var left = @plan.forbidden
+  for choice in choices { left = after_choosing(left, choice) }
+  if @check(left) { return none }
+
+  var case = List<Size>()
+  for setting in 0..@plan.settings.size {
+    if choices.first_where(choice => choice.setting == setting) is some(made) {
+      case.push(made.value)
+    } else {
+      choice = @way_through(left, setting)
+      left = after_choosing(left, choice)
+      case.push(choice.value)
+    }
+  }
+
+  case
+}
+
+// The setting's first value that doesn't turn these combinations into a dead end.
+fn DeadEnds.way_through(edit self, forbidden: [Combination], setting: Size) -> Choice {
+  claim @plan == old @plan
+
+  for value in 0..@plan.settings[setting].values.size {
+    choice = Choice { setting, value }
+    if not @check(after_choosing(forbidden, choice)) { return choice }
+  }
+
+  panic("they weren't a dead end before this setting was chosen")
 }
 
 fn DeadEnds.check(edit self, forbidden: [Combination]) -> Bool {

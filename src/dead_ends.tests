@@ -19,9 +19,8 @@ fn all_different(settings: [Size], value_count: Size) -> List<Combination> {
   forbidden
 }
 
-test "a pair is ruled out just when a list of every case has no allowed one with it" (seed: Int) {
-  // These plans are tangled enough that many pairs are only ruled out several rules away.
-  var rng = random.new(seed)
+// Returns a plan and its allowed cases. Many of its pairs are only ruled out several rules away.
+fn tangled_plan(edit rng: random.Rng) -> (Plan, List<Case>) {
   counts = List.filled_by(6, _ => Size(1 + (1 + rng.below(4)) / 2))
   var plan = plan_of(counts), allowed = every_case(counts)
   for _ in 0..rng.below(16) {
@@ -33,6 +32,13 @@ test "a pair is ruled out just when a list of every case has no allowed one with
     allowed.retain(case => choices.any(((setting, value)) => case[setting] != value))
   }
 
+  (plan, allowed)
+}
+
+test "a pair is ruled out just when a list of every case has no allowed one with it" (seed: Int) {
+  var rng = random.new(seed)
+  (plan, allowed) = tangled_plan(edit rng)
+  counts: List<Size> = plan.settings.map(setting => setting.values.size)
   var dead_ends = DeadEnds.new(plan)
   for second in 0..counts.size {
     for first in 0..second {
@@ -42,6 +48,22 @@ test "a pair is ruled out just when a list of every case has no allowed one with
         expect dead_ends.rules_out(pair[0], pair[1]) == not is_possible
       }
     }
+  }
+}
+
+test "some choices are completed to the first allowed case that makes them" (seed: Int) {
+  var rng = random.new(seed)
+  (plan, allowed) = tangled_plan(edit rng)
+  var dead_ends = DeadEnds.new(plan)
+  for is_chosen in every_case([2, 2, 2, 2, 2, 2]) {
+    var choices = List<Choice>()
+    for at, setting in plan.settings {
+      value = rng.below(setting.values.size)
+      if is_chosen[at] == 1 { choices.push(Choice { setting: at, value }) }
+    }
+
+    expect dead_ends.complete(choices)
+      == allowed.first_where(case => choices.all(choice => case[choice.setting] == choice.value))
   }
 }
 
