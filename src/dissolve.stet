@@ -5,13 +5,18 @@
 import random { Rng }
 import ./draft { Draft }
 import ./pairs { Pair }
-import ./placing { Placer }
+import ./placing { Pins, Placer }
 import ./plan { Case, Plan }
 
 pub data SearchOptions {
   effort: Size,  // How many moves may be spent on one attempt to dissolve a case.
   seed: Int,
 }
+
+// Cases that are never dissolved, and can only take in a pair where they aren't pinned.
+pub data Kept { cases: List<Case>, pins: Pins }
+
+fn Kept.nothing(plan: Plan) -> Kept { Kept { cases: [], pins: plan.settings.map(_ => false) } }
 
 // The search ends when this many different cases in a row have refused to dissolve.
 const attempts = 3
@@ -22,41 +27,55 @@ const wide_move_odds = 10
 
 // Returns the required cases, and then what's left of the others.
 pub fn shrink(plan: Plan, cases: [Case], options: SearchOptions) -> List<Case> {
-  var draft = Draft.new(plan, cases)
+  Set.of(plan.required).into_list() + shrink_around(plan, Kept.nothing(plan), cases, options)
+}
+
+// Returns the kept cases, and then what's left of the others that aren't required. Each of those
+// has a pair of its own, since a case with none dissolves without a move.
+pub fn shrink_around(plan: Plan, kept: Kept, cases: [Case], options: SearchOptions) -> List<Case> {
+  var draft = Draft.new(plan, cases, kept.cases)
   var search = Search {
     placer: Placer.new(plan),
+    kept,
+    no_pins: plan.settings.map(_ => false),
     effort: options.effort,
     rng: random.new(options.seed),
   }
 
-  fewest = fewest_besides_required(plan, cases)
+  fewest = fewest_besides_required(plan, kept, cases)
   while draft.cases.size > fewest { draft = search.dissolve_one(draft) else break }
 
-  Set.of(plan.required).into_list() + draft.cases
+  draft.cases
 }
 
 // A case tests just one pair of any two settings. So each of their pairs that no required case
 // tests needs a case to itself, and searching for fewer would be a waste of time.
-fn fewest_besides_required(plan: Plan, cases: [Case]) -> Int {
-  var fewest = 0
+fn fewest_besides_required(plan: Plan, kept: Kept, cases: [Case]) -> Int {
+  var fewest = kept.cases.size
   for second in 0..plan.settings.size {
     for first in 0..second {
       var pairs = Set.of(cases.map(case => (case[first], case[second])))
       for case in plan.required { pairs.swap_remove((case[first], case[second])) }
-      fewest = max(fewest, pairs.size)
+      if kept.pins[first] and kept.pins[second] {
+        // The kept cases are stuck with their pairs, so the rest need cases besides those.
+        for case in kept.cases { pairs.swap_remove((case[first], case[second])) }
+        fewest = max(fewest, kept.cases.size + pairs.size)
+      } else {
+        fewest = max(fewest, pairs.size)
+      }
     }
   }
 
   fewest
 }
 
-type Search { placer: Placer, effort: Size, rng: Rng }
+type Search { placer: Placer, kept: Kept, no_pins: Pins, effort: Size, rng: Rng }
 
 // The case at `at` becomes `changed`.
 type Move { at: Size, changed: Case, cost: Int }
 
 fn Search.dissolve_one(edit self, draft: Draft) -> Draft? {
-  for at in easiest_first(draft).first_items(attempts) {
+  for at in easiest_first(draft, @kept.cases.size).first_items(attempts) {
     var attempt = copy draft  // A failed attempt has to leave the draft as it was.
     attempt.remove(at)
     if @rehome_all(edit attempt) { return attempt }
@@ -65,10 +84,11 @@ fn Search.dissolve_one(edit self, draft: Draft) -> Draft? {
   none
 }
 
-// The positions of the cases, starting with the one that has the fewest pairs to move.
-fn easiest_first(draft: Draft) -> List<Size> {
-  unique_counts = List.filled_by(draft.cases.size, at => draft.unique_pair_count(at))
-  List.filled_by(draft.cases.size, at => Size(at)).sorted_by(at => unique_counts[at])
+// The positions of the cases that may go, starting with the one that has the fewest pairs to move.
+fn easiest_first(draft: Draft, kept_count: Size) -> List<Size> {
+  positions = List.filled_by(draft.cases.size - kept_count, n => Size(kept_count + n))
+  unique_counts = positions.map(at => draft.unique_pair_count(at))
+  positions.sorted_by(at => unique_counts[at - kept_count])
 }
 
 fn Search.rehome_all(edit self, edit draft: Draft) -> Bool {
@@ -97,7 +117,8 @@ fn Search.cheapest_move(edit self, draft: Draft, pair: Pair, skipped: Size?) -> 
   for at, case in draft.cases {
     if at == skipped or not (is_wide or has_half(case, pair)) { continue }
 
-    changed = @placer.with_pair(case, pair, edit @rng) else continue
+    pins = if at < @kept.cases.size { @kept.pins } else { @no_pins }
+    changed = @placer.with_pair(case, pins, pair, edit @rng) else continue
     cost = draft.cost_of(at, changed)
     if best is some(move) and cost > move.cost { continue }
 

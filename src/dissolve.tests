@@ -57,11 +57,26 @@ test "the two settings with the most pairs left say how few cases there can be" 
   plan = Plan { ..plan_of([4, 2, 3]), forbidden: [forbid([(0, 3), (2, 2)])], required }
 
   // Of 12 pairs, one is forbidden, and both required cases test the same one.
-  expect fewest_besides_required(plan, generate_cases(plan)) == 10
+  expect fewest_besides_required(plan, Kept.nothing(plan), generate_cases(plan)) == 10
 }
 
 test "the search stops at the fewest, however much effort is left" {
   plan = plan_of([3, 3, 3, 3])
   endless = SearchOptions { effort: 1 << 48, seed: 0 }
   expect shrink(plan, generate_cases(plan), endless).size == 9
+}
+
+test "kept cases take in pairs where they aren't pinned" {
+  plan = plan_of([2, 2, 2])
+  kept = Kept { cases: [[0, 0, 0], [0, 1, 0], [1, 0, 0], [1, 1, 0]], pins: [true, true, false] }
+  cases = shrink_around(plan, kept, generate_cases(plan), quick)
+  expect cases == [[0, 0, 0], [0, 1, 1], [1, 0, 1], [1, 1, 0]]
+    or cases == [[0, 0, 1], [0, 1, 0], [1, 0, 0], [1, 1, 1]]
+}
+
+test "kept cases stay, even if they add no pair, and the search knows when to stop" {
+  plan = plan_of([2, 2])
+  kept = Kept { cases: [[1, 1], [0, 0], [1, 1], [0, 1]], pins: [true, true] }
+  endless = SearchOptions { effort: 1 << 48, seed: 0 }
+  expect shrink_around(plan, kept, generate_cases(plan), endless) == kept.cases + [[1, 0]]
 }

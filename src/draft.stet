@@ -36,7 +36,8 @@ fn Coverage.remove(edit self, pair: Pair) {
   if count == 0 { @homeless.add(pair) }
 }
 
-pub fn Draft.new(plan: Plan, cases: [Case]) -> Draft {
+// The kept cases come first. They may be changed, even if one is the same as a required case.
+pub fn Draft.new(plan: Plan, cases: [Case], kept: [Case] = []) -> Draft {
   numbers = PairNumbers.new(plan.settings)
   var coverage = Coverage {
     counts: List.filled(numbers.count, 0),
@@ -44,9 +45,9 @@ pub fn Draft.new(plan: Plan, cases: [Case]) -> Draft {
     numbers,
   }
 
-  for case in cases { each_pair_in(case, pair => coverage.add(pair)) }
+  for case in kept + cases { each_pair_in(case, pair => coverage.add(pair)) }
 
-  Draft { cases: cases.filter(case => not plan.required.has(case)), coverage }
+  Draft { cases: kept + cases.filter(case => not plan.required.has(case)), coverage }
 }
 
 // The pairs that some case used to test, and that none does now.

@@ -4,6 +4,9 @@ import ./forbidden_tree { ForbiddenTree }
 import ./pairs { Pair }
 import ./plan { Case, Choice, Combination, Plan }
 
+// For each setting, whether a case has to keep its value.
+pub type Pins = List<Bool>
+
 pub type Placer {
   // A new choice can only complete one of the combinations that have it, so each value of each
   // setting has a tree of those.
@@ -23,14 +26,19 @@ pub fn Placer.new(plan: Plan) -> Placer {
 }
 
 // Returns an allowed case with the pair in it. Where the rules need other settings to follow, as
-// when a browser runs on only one system, they're changed too. None means that no way was found.
-pub fn Placer.with_pair(self, allowed: Case, pair: Pair, edit rng: Rng) -> Case? {
+// when a browser runs on only one system, they're changed too, unless they're pinned.
+// None means that no way was found.
+pub fn Placer.with_pair(self, allowed: Case, pins: Pins, pair: Pair, edit rng: Rng) -> Case? {
+  for choice in [pair.first, pair.second] {
+    if pins[choice.setting] and allowed[choice.setting] != choice.value { return none }
+  }
+
   var case = allowed, made: List<Choice> = [pair.first, pair.second]
   for choice in made { case[choice.setting] = choice.value }
 
   // Each setting is chosen at most once, so this ends.
   while @find_forbidden(case, made) is some(combination) {
-    choice = try rng.choice(@ways_out(combination, made))
+    choice = try rng.choice(@ways_out(combination, made, case, pins))
     case[choice.setting] = choice.value
     made.push(choice)
   }
@@ -47,21 +55,32 @@ fn Placer.find_forbidden(self, case: [Size], made: [Choice]) -> [Choice]? {
   none
 }
 
-// The choices that would break up the combination, and that go with those already made.
-fn Placer.ways_out(self, combination: [Choice], made: [Choice]) -> List<Choice> {
+// The choices that would break up the combination, and that go with those made or pinned.
+fn Placer.ways_out(
+  self,
+  combination: [Choice],
+  made: [Choice],
+  case: [Size],
+  pins: Pins,
+) -> List<Choice> {
   var ways = List<Choice>()
   for held in combination {
-    if made.has(held) { continue }
+    if pins[held.setting] or made.has(held) { continue }
     for value in 0..@forbidden_with[held.setting].size {
       choice = Choice { setting: held.setting, value }
-      if choice != held and not @clashes(choice, made) { ways.push(choice) }
+      if choice != held and not @clashes(choice, made, case, pins) { ways.push(choice) }
     }
   }
 
   ways
 }
 
-fn Placer.clashes(self, choice: Choice, made: [Choice]) -> Bool {
+fn Placer.clashes(self, choice: Choice, made: [Choice], case: [Size], pins: Pins) -> Bool {
   tree = @forbidden_with[choice.setting][choice.value]
-  tree.find(setting => made.first_where(each => each.setting == setting)?.value) is not none
+  found = tree.find(setting => {
+    if pins[setting] { return case[setting] }
+    made.first_where(each => each.setting == setting)?.value
+  })
+
+  found is not none
 }
