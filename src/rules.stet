@@ -104,7 +104,7 @@ pub fn find_breach(plan: Plan, old_cases: [Case], cases: [Case]) -> Breach? {
   none
 }
 
-fn can_run(plan: Plan, case: [Size]) -> Bool {
+pub fn can_run(plan: Plan, case: [Size]) -> Bool {
   if case.size != plan.settings.size { return false }
   for setting, value in case {
     if value >= plan.settings[setting].values.size { return false }
@@ -113,7 +113,7 @@ fn can_run(plan: Plan, case: [Size]) -> Bool {
   true
 }
 
-fn is_forbidden(plan: Plan, case: [Size]) -> Bool {
+pub fn is_forbidden(plan: Plan, case: [Size]) -> Bool {
   plan.forbidden.any(combination => has_combination(case, combination))
 }
 
