@@ -33,3 +33,8 @@ test "a required case has to stay, even if it adds no pair" {
 test "the old suite's duplicates leave no room to grow" {
   expect find_breach(three_settings(), four + four, five) == :grown
 }
+
+test "each earlier case that the plan allows makes room for one more" {
+  expect find_breach(three_settings(), four, five, earlier_count: 1) is none
+  expect find_breach(three_settings(), four, five + [[0, 0, 1]], earlier_count: 1) == :grown
+}

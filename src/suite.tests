@@ -14,6 +14,15 @@ test "old cases that don't follow the plan are refused" {
   expect Suite.from_old(plan, [[0, 1], [0, 0]]) fails :pair_missed
 }
 
+test "added cases are numbered on from the highest earlier one, even if that's retired" {
+  plan = plan_of([2, 2])
+  var suite = Suite.from_old(plan, old_generator.generate_cases(plan))
+  earlier = EarlierSuite.read(plan.settings, "case,s0,s1\n20,gone,v0\n10,v0,v0\n9,v1,v1")
+  _ = suite.keep(earlier, SearchOptions { effort: 0, seed: 0 })
+  expect suite.numbers.map(number => number.decimal()) == ["9", "10", "21", "22"]
+  expect suite.cases == [[1, 1], [0, 0], [0, 1], [1, 0]]
+}
+
 type Position = Int where 0 <= it <= 2
 type Picks = [Position?; 4]  // For each of four settings, a value or none.
 
