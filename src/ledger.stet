@@ -79,7 +79,7 @@ pub fn Ledger.keep_as(edit self, at: Size, case: Case) {
 pub fn Ledger.retire(edit self, at: Size) {
   claim @plan == old @plan and @earlier == old @earlier
 
-  :kept(case) = @fates[at] else panic("a case is only retired once")
+  :kept(case) = copy @fates[at] else panic("a case is only retired once")
   @fates[at] = :not_needed(case)
 }
 

@@ -1,8 +1,9 @@
-// fewer-cases PLAN [--out FOLDER] [--effort MOVES] [--seed N]
+// fewer-cases PLAN [--keep FILE] [--out FOLDER] [--effort MOVES] [--seed N]
 import cli
 import io
 import system
 import ./dissolve { SearchOptions }
+import ./earlier { EarlierSuite, InvalidSuite }
 import ./old_generator { GeneratorError }
 import ./output
 import ./plan { Case, InvalidPlan, Plan }
@@ -13,13 +14,14 @@ import ./suite { Suite }
 // Makes a small suite of test cases that covers every allowed pair of settings.
 data Options {
   plan: cli.File,          // a JSON file of settings, forbidden combinations and required cases
+  keep: cli.File?,         // start from this saved suite.csv, and keep its cases and their numbers
   out: cli.File?,          // save suite.csv and pairs.csv in this folder, in place of printing them
   effort: Size = 100_000,  // how many moves to try before giving up on a case
   seed: Int = 0,           // another number gives another suite
 }
 
 Options is cli.Cli {
-  plan as "PLAN", out as "--out FOLDER", effort as "--effort MOVES"
+  plan as "PLAN", keep as "--keep FILE", out as "--out FOLDER", effort as "--effort MOVES"
 }
 
 // The plan is read from the whole of the file that was named.
@@ -35,8 +37,24 @@ claim before Suite.from_old(plan, old_cases) {
     and old_generator.generate_cases(plan: plan) returned old_cases
 }
 
+// With --keep, the suite is made around the cases in the whole of that file, and isn't renumbered.
+claim before EarlierSuite.read(settings, source) {
+  any Plan.read(_) returned plan { plan.settings == settings }
+    and any cli.read<Options>(_, _, _, _, _) returned options {
+      any io.read(path, _) returned contents {
+        options.keep is some(file) and path == file.path() and contents == source
+      }
+    }
+}
+
+claim before Suite.keep(_, earlier, _) { EarlierSuite.read(_, _) returned earlier }
+
+claim before Suite.shrink(_, _) {
+  any cli.read<Options>(_, _, _, _, _) returned options { options.keep is none }
+}
+
 // The search gets the effort and the seed that were asked for.
-claim before dissolve.shrink(_, _, search) {
+claim before dissolve.shrink_around(_, _, _, search) {
   any cli.read<Options>(_, _, _, _, _) returned options {
     search.effort == options.effort and search.seed == options.seed
   }
@@ -47,10 +65,21 @@ claim never uses files except [files.read, io.make_folders, io.lock, io.save]
 
 fn run(options: Options) {
   plan = Plan.read(io.read(options.plan.path()))
+  earlier = options.keep.map(file => EarlierSuite.read(plan.settings, io.read(file.path())))
   var suite = Suite.from_old(plan, old_generator.generate_cases(plan))
   refuse_if_empty(suite)
-  suite.shrink(SearchOptions { effort: options.effort, seed: options.seed })
+
+  search = SearchOptions { effort: options.effort, seed: options.seed }
+  var changes = List<Text>()
+  if earlier is some(saved) {
+    ledger = suite.keep(saved, search)
+    changes = report.changes(ledger, suite)
+  } else {
+    suite.shrink(search)
+  }
+
   if options.out is some(folder) { output.save(suite, folder.path()) } else { output.print(suite) }
+  output.print_changes(changes)
   io.print_error(report.summary(suite))
 }
 
@@ -72,6 +101,10 @@ fn main() -> u8 {
   run(options) catch e {
     return match e {
       InvalidPlan(invalid) => report_error(1, "{options.plan}: {invalid.message}")
+      InvalidSuite(invalid) => {
+        file = options.keep else panic("only --keep reads a suite")
+        report_error(1, "{file}: {invalid.message}")
+      }
       io.Error(failure) => report_error(2, "{failure}")
       GeneratorError(failure) => report_error(3, "the old generator failed: {failure.message}")
       Breach(breach) => report_error(3, "the old generator's suite is wrong: {breach.message}")

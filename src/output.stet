@@ -1,6 +1,7 @@
 // Prints a suite's two tables, or saves them for a spreadsheet.
 import csv
 import io
+import system
 import unicode
 import ./report { Table }
 import ./suite { Suite }
@@ -8,6 +9,11 @@ import ./suite { Suite }
 pub fn print(suite: Suite) {
   tables = [report.suite_table(suite), report.pair_table(suite)]
   io.write_stdout(tables.map(rows => unicode.format_table(rows, [])).join("\n"))
+}
+
+// A name may have a line break, which mustn't pass for the start of another line.
+pub fn print_changes(lines: [Text]) {
+  for line in lines { io.print_error("{system.unquoted_line(line)}") }
 }
 
 pub fn save(suite: Suite, folder: Path) {

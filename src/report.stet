@@ -1,5 +1,6 @@
 // The tables that testers read. Each begins with a row of headings.
 import ./case_number { CaseNumber }
+import ./ledger { Ledger }
 import ./pair_index { cases_by_pair }
 import ./plan { Choice, Plan }
 import ./rules { cannot_be_tested }
@@ -101,6 +102,35 @@ fn why_untested(plan: Plan, one: Choice, other: Choice) -> Text {
 
   is_named = plan.forbidden.any(combination => combination.all(choice => [one, other].has(choice)))
   if is_named { "none: forbidden" } else { "none: every case with it is forbidden" }
+}
+
+// The lines that tell the testers what has become of their columns and cases.
+pub fn changes(ledger: Ledger, suite: Suite) -> List<Text> {
+  dropped = ledger.earlier.dropped.map(name => "The column \"{name}\" is dropped.")
+
+  var retired = List<Text>()
+  for at, case in ledger.earlier.cases {
+    why = why_retired(ledger, at) else continue
+    retired.push("Case {case.number} is retired: {why}.")
+  }
+
+  kept = ledger.fates.size - retired.size
+  added = suite.cases.size - kept
+  sizes =
+    "Kept {kept.with_commas()}, added {added.with_commas()}, retired {retired.size.with_commas()}."
+  dropped + retired + [sizes]
+}
+
+fn why_retired(ledger: Ledger, at: Size) -> Text? {
+  match ledger.fates[at] {
+    :kept(_) => none
+    :unknown_value(setting) => {
+      value = ledger.earlier.cases[at].values[setting] else panic("a new setting has no value")
+      "\"{value}\" isn't a value of \"{ledger.plan.settings[setting].name}\""
+    }
+    :forbidden => "it's forbidden"
+    :not_needed(_) => "other cases test its pairs"
+  }
 }
 
 pub fn summary(suite: Suite) -> Text {
