@@ -73,4 +73,5 @@ With `--keep FILE`:
 - Standard error gives dropped columns, then retired cases by number, each with the first reason
   that applies, then the sizes. A control character in a name is escaped there, as in `\x0a`.
 - With `--out`, the retired cases are reported before anything is saved, so that a save that's cut
-  short can't hide them. Runs that save in one folder take turns, from before FILE is read.
+  short can't hide them. If that report can't be written, the exit code is 2, and nothing is saved.
+- Runs that save in one folder take turns, from before FILE is read.

@@ -65,6 +65,13 @@ claim never uses files except [files.read, io.make_folders, io.lock, io.save]
 
 fn run(options: Options) {
   plan = Plan.read(io.read(options.plan.path()))
+
+  // If two runs both read the suite that they replace, they'd give one number to two cases.
+  var lock: io.Lock? = none
+  if options.keep is not none and options.out is some(folder) {
+    lock = output.lock_if_there(folder.path())
+  }
+
   earlier = options.keep.map(file => EarlierSuite.read(plan.settings, io.read(file.path())))
   var suite = Suite.from_old(plan, old_generator.generate_cases(plan))
   refuse_if_empty(suite)
@@ -78,8 +85,15 @@ fn run(options: Options) {
     suite.shrink(search)
   }
 
-  if options.out is some(folder) { output.save(suite, folder.path()) } else { output.print(suite) }
-  output.print_changes(changes)
+  if options.out is some(folder) {
+    // This comes first, since once the kept file is replaced, no later run could report on it.
+    output.print_changes(changes)
+    output.save(suite, folder.path(), lock)
+  } else {
+    output.print(suite)
+    output.print_changes(changes)
+  }
+
   io.print_error(report.summary(suite))
 }
 

@@ -188,6 +188,8 @@ fn with_earlier(plan: Str, saved: Str, scene: fn()) {
   })
 }
 
+const keep_in_place = "--keep out/suite.csv --out out"
+
 fn keep() -> CommandResult { run_command("plan.json --keep earlier.csv") }
 
 test "a new value adds cases, and the earlier ones keep their numbers" with scenarios {
@@ -429,10 +431,38 @@ test "the file that's kept may be the one that --out replaces" with scenarios {
   sizes = "The suite has 6 cases. The old one had 6.\n"
   with_plan(plan, () => {
     write_file("out/suite.csv", saved)
-    expect run_command("plan.json --keep out/suite.csv --out out")
+    expect run_command("plan.json {keep_in_place}")
       == CommandResult { stderr: "Kept 4, added 2, retired 0.\n" + sizes }
     expect run_command("plan.json --keep out/suite.csv")
       == CommandResult { stdout, stderr: "Kept 6, added 0, retired 0.\n" + sizes }
+  })
+}
+
+test "two runs that keep one suite don't give a number to two cases" with scenarios {
+  with_plan(other_plan.replace(`"y"`, `"y", "z"`), () => {
+    write_file("other.json", other_plan.replace(`"x"`, `"x", "w"`))
+    write_file("out/suite.csv", other_suite)
+    check_concurrent("plan.json {keep_in_place}", "other.json {keep_in_place}")
+  })
+}
+
+test "whatever fails, a case doesn't leave the saved suite without being reported" with scenarios {
+  saved = other_suite + "2,w,y\r\n"
+  with_plan(other_plan, () => {
+    write_file("out/suite.csv", saved)
+    result = simulate(() => run_command("plan.json {keep_in_place}"))
+    suite = read_file("out/suite.csv")
+    expect suite == saved or (suite == other_suite and result.stderr.contains("Case 2 is retired"))
+
+    expect run_command("plan.json {keep_in_place}").exit_code == 0
+    expect saved_tables() == (other_suite, other_pairs)
+  })
+}
+
+test "--out makes its folder for a suite that's kept from elsewhere" with scenarios {
+  with_earlier(other_plan, other_suite, () => {
+    expect run_command("plan.json --keep earlier.csv --out out").exit_code == 0
+    expect saved_tables() == (other_suite, other_pairs)
   })
 }
 

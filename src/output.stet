@@ -11,17 +11,27 @@ pub fn print(suite: Suite) {
   io.write_stdout(tables.map(rows => unicode.format_table(rows, [])).join("\n"))
 }
 
-// A name may have a line break, which mustn't pass for the start of another line.
+// Unlike io.print_error, this fails if a line is lost, so that no case is retired in silence.
 pub fn print_changes(lines: [Text]) {
-  for line in lines { io.print_error("{system.unquoted_line(line)}") }
+  for line in lines {
+    // A name may have a line break, which mustn't pass for the start of another line.
+    if Stderr.write("{system.unquoted_line(line)}\n") is :failed(reason) {
+      fail io.error("standard error", reason)
+    }
+  }
 }
 
-pub fn save(suite: Suite, folder: Path) {
+// Makes other runs wait to save in the folder. If it's missing, there's nothing in it to guard yet.
+pub fn lock_if_there(folder: Path) -> io.Lock? {
+  io.lock("{folder}/") catch io.Error { reason: :missing, .. } { none }
+}
+
+pub fn save(suite: Suite, folder: Path, take held: io.Lock?) {
   cases = as_csv(report.suite_table(suite))
   pairs = as_csv(report.pair_table(suite))
 
   io.make_folders(folder)
-  _lock = io.lock("{folder}/")
+  _lock = held else io.lock("{folder}/")
 
   // An earlier run's table would send testers to the wrong cases, so a notice takes its place
   // first. If this run is cut short, the table is then missing, and never wrong.
