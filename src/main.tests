@@ -521,6 +521,7 @@ test "the example needs four cases for another language, and none for a switch" 
 // The rest compares the whole command with a list of every case. It knows settings and values only
 // by name, as the client and the testers do, and shares no code with the program.
 type Names = Map<Text, Text>
+type Numbered = Map<Int, Names>
 
 data ClientPlan { settings: Map<Text, List<Text>>, forbidden: List<Names>, required: List<Names> }
 
@@ -572,19 +573,19 @@ fn random_plan(seed: Int, padded: Text) -> ClientPlan {
   plan
 }
 
-fn expected_cell(plan: ClientPlan, allowed: [Names], cases: [Names], pair: Names) -> Text {
+fn expected_cell(plan: ClientPlan, allowed: [Names], cases: Numbered, pair: Names) -> Text {
   if plan.forbidden.any(combination => has_all(pair, combination)) { return "none: forbidden" }
   if not allowed.any(case => has_all(case, pair)) { return "none: every case with it is forbidden" }
 
   var numbers = List<Text>()
-  for at, case in cases {
-    if has_all(case, pair) { numbers.push("{at + 1}") }
+  for number, case in cases {
+    if has_all(case, pair) { numbers.push("{number}") }
   }
 
   if numbers.size == 1 { "case {numbers[0]}" } else { "cases {numbers.join(", ")}" }
 }
 
-fn expected_pair_table(plan: ClientPlan, allowed: [Names], cases: [Names]) -> List<List<Text>> {
+fn expected_pair_table(plan: ClientPlan, allowed: [Names], cases: Numbered) -> List<List<Text>> {
   var rows: List<List<Text>> = [["setting 1", "value 1", "setting 2", "value 2", "tested in"]]
   names = plan.settings.keys()
   for at, first in names {
@@ -606,14 +607,16 @@ fn saved_rows(name: Str) -> List<List<Text>> {
 }
 
 // Checks the numbers and the headings of the saved suite, and returns its cases.
-fn saved_cases(plan: ClientPlan) -> List<Names> {
+fn saved_cases(plan: ClientPlan) -> Numbered {
   rows = saved_rows("suite.csv")
   expect rows[0] == ["case"] + plan.settings.keys()
 
-  var cases = List<Names>()
-  for at, row in rows[1..] {
-    expect row[0] == "{at + 1}" and row.size == rows[0].size
-    cases.push(Map.of_pairs(List.filled_by(row.size - 1, n => (rows[0][n + 1], row[n + 1]))))
+  var cases: Numbered = Map()
+  for row in rows[1..] {
+    number = row[0].to_int() else panic("it isn't a number")
+    expect row[0] == "{number}" and row.size == rows[0].size
+    expect cases.all((above, _) => above < number)
+    cases[number] = Map.of_pairs(List.filled_by(row.size - 1, n => (rows[0][n + 1], row[n + 1])))
   }
 
   cases
@@ -635,13 +638,157 @@ test "the saved tables keep every rule of the client's file" (seed: Int) with sc
     }
 
     expect result.exit_code == 0
-    cases = saved_cases(plan)
+    numbered = saved_cases(plan)
+    cases = numbered.values()
+    expect numbered.keys() == List.filled_by(cases.size, at => at + 1)
     expect cases.all(case => allowed.has(case))
-    expect saved_rows("pairs.csv") == expected_pair_table(plan, allowed, cases)
+    expect saved_rows("pairs.csv") == expected_pair_table(plan, allowed, numbered)
 
     var required = List<Names>()
     for case in plan.required { required.push_unique(case) }
     expect cases.first_items(required.size) == required
     expect required.all(case => cases.count(each => each == case) == 1)
+    check_keeping_changes_nothing()
   })
+}
+
+fn check_keeping_changes_nothing() {
+  tables = saved_tables()
+  result = run_command("plan.json {keep_in_place} --seed 5")
+  expect result.exit_code == 0 and result.stderr.contains(", added 0, retired 0.")
+  expect saved_tables() == tables
+}
+
+// Half of these files lack some settings. The cases are in rising order, and some values have gone.
+fn random_earlier(plan: ClientPlan, edit rng: random.Rng) -> (List<Text>, Numbered) {
+  count = if rng.below(2) == 0 { plan.settings.size } else { rng.below(plan.settings.size) }
+  columns = some_of(plan.settings.keys(), count, edit rng)
+  var cases: Numbered = Map(), number = 0
+  for _ in 0..rng.below(25) {
+    number += 1 + rng.below(3)
+    cases[number] = Map.of(columns, name => {
+      value = some_of(plan.settings[name], 1, edit rng)[0]
+      (name, if rng.below(20) == 0 { "gone" } else { value })
+    })
+  }
+
+  (columns, cases)
+}
+
+fn shuffled_file(columns: [Text], cases: Numbered, edit rng: random.Rng) -> Text {
+  var writer = csv.Writer.for_programs(','), entries = cases.entry_list()
+  rng.shuffle(edit entries)
+  writer.write_row(["case"] + columns)
+  for entry in entries {
+    writer.write_row(["{entry.key}"] + columns.map(name => entry.value[name]))
+  }
+
+  writer.take_text()
+}
+
+// The first step of the ticket.
+fn why_ruled_out(plan: ClientPlan, allowed: [Names], earlier: Names) -> Text? {
+  for name, values in plan.settings {
+    if earlier.get(name) is some(value) and not values.has(value) {
+      return "\"{value}\" isn't a value of \"{name}\""
+    }
+  }
+
+  if allowed.any(case => has_all(case, earlier)) { none } else { "it's forbidden" }
+}
+
+fn has_own_pair(cases: Numbered, number: Int) -> Bool {
+  cases[number].any((first, x) => cases[number].any((second, y) => {
+    first != second and cases.count((_, case) => case[first] == x and case[second] == y) == 1
+  }))
+}
+
+// The last step. `cases` has all that the first three steps gave.
+fn without_needless(take cases: Numbered, untaken: [Int]) -> Numbered {
+  for number in reverse untaken {
+    if not has_own_pair(cases, number) { cases.retain((other, _) => other != number) }
+  }
+
+  cases
+}
+
+fn value_positions(plan: ClientPlan, case: Names) -> List<Int> {
+  plan.settings.map((name, values) => values.find(case[name]) else panic("it's allowed"))
+}
+
+test "--keep gives what the ticket's four steps do" (seed: Int) with scenarios {
+  plan = random_plan(seed, padded: "off ")
+  allowed = allowed_cases(plan)
+  var rng = random.new(~seed)
+  (columns, earlier) = random_earlier(plan, edit rng)
+  effort = [0, 3, 100][rng.below(3)]
+  with_earlier(json.encode(plan), shuffled_file(columns, earlier, edit rng), () => {
+    result = run_command("plan.json --keep earlier.csv --out out --effort {effort}")
+    if allowed.is_empty() {
+      expect result == failure(1, "plan.json: every possible case is forbidden")
+      return
+    }
+
+    expect result.exit_code == 0
+    cases = saved_cases(plan)
+    expect cases.all((_, case) => allowed.has(case))
+    expect saved_rows("pairs.csv") == expected_pair_table(plan, allowed, cases)
+    check_steps(plan, allowed, earlier, cases, has_new: columns.size < plan.settings.size)
+    changes = expected_changes(plan, allowed, earlier, cases).join("\n")
+    expect result.stderr.starts_with("{changes}\nThe suite has {cases.size} case")
+    check_keeping_changes_nothing()
+  })
+}
+
+fn check_steps(
+  plan: ClientPlan,
+  allowed: [Names],
+  earlier: Numbered,
+  cases: Numbered,
+  has_new: Bool,
+) {
+  highest = earlier.keys().max() else 0
+  added = cases.keys().filter(number => not earlier.has(number))
+  expect added == List.filled_by(added.size, at => highest + 1 + at)
+  expect earlier.all((number, was) => has_all(cases.get(number) else was, was))
+
+  var untaken = earlier.keys().filter(n => why_ruled_out(plan, allowed, earlier[n]) is none)
+  var required = List<Names>(), missing = List<Names>()
+  for case in plan.required { required.push_unique(case) }
+  for case in required {
+    match untaken.find_where(number => has_all(case, earlier[number])) {
+      some(at) => expect cases.get(untaken.remove(at)) == case
+      none => missing.push(case)
+    }
+  }
+
+  expect added.first_items(missing.size).map(number => cases[number]) == missing
+  chosen = added[missing.size..]
+  expect chosen.map(number => value_positions(plan, cases[number])).is_sorted()
+  expect (chosen + untaken).all(number => not cases.has(number) or has_own_pair(cases, number))
+
+  // The values that a retired case had for new settings aren't shown, so it can't be put back.
+  if has_new { return }
+
+  var before_last_step = copy cases
+  for number in untaken { before_last_step[number] = earlier[number] }
+  expect chosen.all(number => has_own_pair(before_last_step, number))
+  expect without_needless(before_last_step, untaken) == cases
+}
+
+fn expected_changes(
+  plan: ClientPlan,
+  allowed: [Names],
+  earlier: Numbered,
+  cases: Numbered,
+) -> List<Text> {
+  var lines = List<Text>()
+  for number, was in earlier {
+    if cases.has(number) { continue }
+    why = why_ruled_out(plan, allowed, was) else "other cases test its pairs"
+    lines.push("Case {number} is retired: {why}.")
+  }
+
+  kept = cases.count((number, _) => earlier.has(number))
+  lines + ["Kept {kept}, added {cases.size - kept}, retired {lines.size}."]
 }
