@@ -25,9 +25,13 @@ def read_rows(path):
         return list(csv.reader(file))[1:]
 
 
-def where_tested(cases):
+def saved_cases(settings):
+    return {int(row[0]): dict(zip(settings, row[1:], strict=True)) for row in read_rows("out/suite.csv")}
+
+
+def where_tested(numbered_cases):
     numbers = collections.defaultdict(list)
-    for number, case in enumerate(cases, 1):
+    for number, case in numbered_cases:
         for first, second in itertools.combinations(case.items(), 2):
             numbers[first + second].append(number)
     return numbers
@@ -58,11 +62,32 @@ class CommandTest(unittest.TestCase):
         self.assertEqual([int(row[0]) for row in rows], list(range(1, len(rows) + 1)))
         self.assertEqual(run.stderr, f"The suite has {len(cases):,} cases. The old one had {len(old):,}.\n")
 
-        tested = where_tested(cases)
-        self.assertEqual(tested.keys(), where_tested(old).keys())
         self.assertEqual(cases[: len(plan["required"])], plan["required"])
         self.assertLessEqual(len(cases), len(old))
-        for case in cases:
+        self.check_pairs(plan, dict(enumerate(cases, 1)), old)
+        return len(old), len(cases)
+
+    def keep(self, plan, earlier_settings):
+        """Keeps the saved suite in place, and returns how many cases were added and retired."""
+        earlier = saved_cases(earlier_settings)
+        pathlib.Path("plan.json").write_text(json.dumps(plan))
+        command = [os.environ["PROGRAM"], "plan.json", "--keep", "out/suite.csv", "--out", "out"]
+        run = subprocess.run(command, capture_output=True, text=True)
+        self.assertEqual((run.returncode, run.stdout), (0, ""), run.stderr)
+
+        cases = saved_cases(plan["settings"])
+        retired = [int(number) for number in re.findall(r"Case (\d+) is retired", run.stderr)]
+        self.assertEqual(retired, sorted(earlier.keys() - cases.keys()))
+        for number, case in cases.items():
+            self.assertTrue(number > max(earlier) or earlier[number].items() <= case.items())
+        self.assertTrue(all(case in cases.values() for case in plan["required"]))
+        self.check_pairs(plan, cases, old_pairwise.make_suite(**plan))
+        return len(cases.keys() - earlier.keys()), len(retired)
+
+    def check_pairs(self, plan, cases, old):
+        settings, tested = plan["settings"], where_tested(cases.items())
+        self.assertEqual(tested.keys(), where_tested(enumerate(old)).keys())
+        for case in cases.values():
             self.assertTrue(all(value in settings[name] for name, value in case.items()))
             self.assertFalse(any(rule.items() <= case.items() for rule in plan["forbidden"]))
 
@@ -79,7 +104,6 @@ class CommandTest(unittest.TestCase):
             for x, y in itertools.product(settings[first], settings[second])
         ]
         self.assertEqual([row[:4] for row in table], every_pair)
-        return len(old), len(cases)
 
     def test_the_example(self):
         plan = json.loads((PROJECT / "examples/portal.json").read_text())
@@ -118,6 +142,24 @@ class CommandTest(unittest.TestCase):
     def test_a_large_plan_loses_a_quarter_of_its_cases(self):
         old_size, size = self.shrink(random_plan([10] * 30, 100))
         self.assertLess(size, old_size * 3 / 4)
+
+    def test_a_large_suite_is_kept_through_several_changes(self):
+        plan = random_plan([10] * 20, 60)
+        settings = plan["settings"]
+        self.shrink(plan)
+        self.assertEqual(self.keep(plan, settings), (0, 0))
+
+        settings["s3"].append("new")
+        self.assertEqual(self.keep(plan, settings), (10, 0))
+
+        earlier_settings = list(settings)
+        settings["theme"] = ["light", "dark"]
+        plan["required"][0]["theme"] = "dark"
+        plan["forbidden"].append({"theme": "light", "s5": "v1"})
+        self.assertEqual(self.keep(plan, earlier_settings), (0, 0))
+
+        settings["s3"].remove("new")
+        self.assertEqual(self.keep(plan, settings)[1], 10)
 
     def test_long_lists_of_values(self):
         self.shrink(random_plan([60, 50, 4, 3], 20))
