@@ -4,7 +4,7 @@
 // In the worst case that means trying every case. This takes the same shortcuts as the generator's
 // own solver, so that it keeps up on any plan that the generator can work out.
 import ./plan { Case, Choice, Combination, Plan }
-import ./rules { avoids, cannot_be_tested, is_allowed, is_whole, makes_choice }
+import ./rules { avoids, cannot_be_tested, is_allowed, is_whole, makes_all, makes_choice }
 
 // Whatever value each setting gets, the case has one of these combinations.
 spec fn is_dead_end(plan: Plan, forbidden: [Combination]) -> Bool {
@@ -40,12 +40,19 @@ pub fn DeadEnds.complete(edit self, choices: [Choice]) -> Case? {
   claim @plan == old @plan
   claim if result is none {
     every case: Case {
-      if choices.all(choice => makes_choice(case, choice)) { not is_allowed(@plan, case) }
+      if makes_all(case, choices) { not is_allowed(@plan, case) }
     }
   }
 
   var left = @plan.forbidden
-  for choice in choices { left = after_choosing(left, choice) }
+  for choice in choices {
+    invariant every case: Case {
+      if makes_all(case, choices) and avoids(case, @plan.forbidden) { avoids(case, left) }
+    }
+
+    left = after_choosing(left, choice)
+  }
+
   if @check(left) { return none }
 
   var case = List<Size>()

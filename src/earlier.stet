@@ -8,15 +8,36 @@ import ./plan { Setting }
 // It has a value for each of the plan's settings, in their order, except for those that are new.
 pub data EarlierCase { number: CaseNumber, values: List<Text?> }
 
-pub data EarlierSuite {
-  cases: List<EarlierCase>,  // The lowest number comes first.
-  is_new: List<Bool>,        // For each setting, whether it has no column.
-  dropped: List<Text>,       // The headings that name no setting.
+pub type EarlierSuite {
+  pub readonly cases: List<EarlierCase>,
+  pub readonly is_new: List<Bool>,   // For each setting, whether it has no column.
+  pub readonly dropped: List<Text>,  // The headings that name no setting.
+}
+  claim is_in_order(@cases)
+
+spec fn is_in_order(cases: [EarlierCase]) -> Bool {
+  every later in 0..cases.size {
+    every at in 0..later { cases[at].number.value() < cases[later].number.value() }
+  }
 }
 
 pub data InvalidSuite { message: Text }
 
 data Row { line: Size, cells: List<Text> }
+
+// The case has the row's number, and for each setting the cell under its name, if there is one.
+spec fn is_as_written(case: EarlierCase, settings: [Setting], header: [Text], row: [Text]) -> Bool {
+  row.size == header.size
+    and row.size > 0
+    and case.number.value() == value_of_digits(row[0], 10)
+    and case.values.size == settings.size
+    and every at, setting in settings {
+      (case.values[at] is none) == (not header[1..].has(setting.name))
+        and every column in 1..header.size {
+          if header[column] == setting.name { case.values[at] == row[column] }
+        }
+    }
+}
 
 pub fn EarlierSuite.read(settings: [Setting], source: [u8]) -> EarlierSuite {
   EarlierSuite.from_rows(settings, read_rows(source))
@@ -43,6 +64,13 @@ fn read_rows(source: [u8]) -> List<Row> {
 }
 
 fn EarlierSuite.from_rows(settings: [Setting], rows: [Row]) -> EarlierSuite {
+  // Every row below the headings is one of the cases, and there are no others.
+  claim if succeeds {
+    result.cases.size == rows.size - 1 and every row in rows[1..] {
+      any case in result.cases { is_as_written(case, settings, rows[0].cells, row.cells) }
+    }
+  }
+
   [header, ..] = rows else fail InvalidSuite { message: "line 1: there's no \"case\" column" }
   if header.cells[0] != "case" {
     fail InvalidSuite { message: "the first column is \"{header.cells[0]}\", and not \"case\"" }
@@ -55,13 +83,29 @@ fn EarlierSuite.from_rows(settings: [Setting], rows: [Row]) -> EarlierSuite {
   refuse_if_renamed(settings, headings, dropped)
 
   var cases = List<EarlierCase>()
-  for row in rows[1..] { cases.push(read_case(row, header.cells.size, columns)) }
+  for at, row in rows[1..] {
+    invariant cases.size == at
+    invariant every done, case in cases {
+      is_as_written(case, settings, header.cells, rows[1 + done].cells)
+    }
+
+    cases.push(read_case(row, header.cells.size, columns))
+  }
 
   EarlierSuite { cases: by_number(cases), is_new: columns.map(column => column is none), dropped }
 }
 
 // For each setting, its position among the headings.
 fn find_columns(settings: [Setting], headings: [Text]) -> List<Size?> {
+  claim if succeeds {
+    result.size == settings.size and every at, setting in settings {
+      (result[at] is none) == (not headings.has(setting.name))
+        and every column, heading in headings {
+          (heading == setting.name) == (result[at] == column)
+        }
+    }
+  }
+
   var columns = List<Size?>()
   for setting in settings {
     if headings.count(heading => heading == setting.name) > 1 {
@@ -103,6 +147,8 @@ fn parse_number(cell: Str) -> CaseNumber? {
 }
 
 fn by_number(take cases: List<EarlierCase>) -> List<EarlierCase> {
+  claim if succeeds { is_in_order(result) and is_permutation(result, old cases) }
+
   cases.sort_with((one, other) => one.number.compare(other.number) < 0)
   for at in 1..cases.size {
     if cases[at - 1].number.compare(cases[at].number) == 0 {

@@ -1,9 +1,10 @@
 // What becomes of each earlier case. The claim says that none can be given other values than it
 // had, or be retired for a false reason.
+import ./case_number { CaseNumber, are_rising, numbers_after }
 import ./dead_ends { DeadEnds }
 import ./earlier { EarlierCase, EarlierSuite }
-import ./plan { Case, Choice, Plan }
-import ./rules { can_run, is_allowed, is_forbidden }
+import ./plan { Case, Choice, Plan, has_distinct_names }
+import ./rules { can_run, is_allowed, is_forbidden, makes_all }
 
 pub type Fate = kept(Case) | unknown_value(setting: Size) | forbidden | not_needed(Case)
 
@@ -46,6 +47,7 @@ pub type Ledger {
 
 // Retires the cases that the plan no longer allows. The rest get any allowed values for now.
 pub fn Ledger.new(plan: Plan, earlier: EarlierSuite) -> Ledger {
+  proved require has_distinct_names(plan.settings)
   claim result.plan == plan and result.earlier == earlier
 
   var dead_ends = DeadEnds.new(plan), fates = List<Fate>()
@@ -55,11 +57,16 @@ pub fn Ledger.new(plan: Plan, earlier: EarlierSuite) -> Ledger {
 }
 
 fn first_fate(edit dead_ends: DeadEnds, earlier: EarlierCase) -> Fate {
+  proved require has_distinct_names(dead_ends.plan.settings)
   claim dead_ends.plan == old dead_ends.plan
   claim is_true(dead_ends.plan, earlier, result)
 
   var choices = List<Choice>()
   for setting, was in earlier.values {
+    invariant every case: Case {
+      if agrees(dead_ends.plan, earlier, case) { makes_all(case, choices) }
+    }
+
     name = was else continue
     value = dead_ends.plan.settings[setting].values.find(name) else return :unknown_value(setting)
     choices.push(Choice { setting, value })
@@ -103,4 +110,52 @@ fn checked(plan: Plan, earlier: EarlierCase, case: Case) -> Fate {
 // How many of the earlier cases the plan still allows.
 pub fn Ledger.allowed_count(self) -> Size {
   @fates.count(fate => fate is :kept(_) | :not_needed(_))
+}
+
+// A case that isn't retired is among these, under its own number.
+pub spec fn has_kept_cases(ledger: Ledger, numbers: [CaseNumber], cases: [Case]) -> Bool {
+  numbers.size == cases.size and every was, fate in ledger.fates {
+    if fate is :kept(case) {
+      any at, number in numbers {
+        number == ledger.earlier.cases[was].number and cases[at] == case
+      }
+    }
+  }
+}
+
+// An earlier number never goes to another case, even if its own is retired.
+pub spec fn reuses_no_number(ledger: Ledger, numbers: [CaseNumber], cases: [Case]) -> Bool {
+  numbers.size == cases.size and every at, number in numbers {
+    every was, earlier in ledger.earlier.cases {
+      if number.value() == earlier.number.value() { ledger.fates[was] == :kept(cases[at]) }
+    }
+  }
+}
+
+// Returns the numbers and the cases of the whole suite: those that are kept, and then those added.
+pub fn Ledger.number_with(self, added: [Case]) -> (List<CaseNumber>, List<Case>) {
+  claim are_rising(result.0)
+  claim has_kept_cases(self, result.0, result.1) and reuses_no_number(self, result.0, result.1)
+
+  earlier = @earlier.cases
+  var numbers = List<CaseNumber>(), cases = List<Case>()
+  for was, fate in @fates {
+    invariant are_rising(numbers) and reuses_no_number(self, numbers, cases)
+    invariant every number in numbers {
+      was > 0 and number.value() <= earlier[was - 1].number.value()
+    }
+
+    invariant every done in 0..was {
+      if @fates[done] is :kept(case) {
+        any at, number in numbers { number == earlier[done].number and cases[at] == case }
+      }
+    }
+
+    :kept(case) = fate else continue
+    numbers.push(earlier[was].number)
+    cases.push(case)
+  }
+
+  highest = earlier.last()?.number else CaseNumber.zero()
+  (numbers + numbers_after(highest, added.size), cases + added)
 }

@@ -53,6 +53,12 @@ claim before Suite.shrink(_, _) {
   any cli.read<Options>(_, _, _, _, _) returned options { options.keep is none }
 }
 
+claim before report.suite_table(_) {
+  any cli.read<Options>(_, _, _, _, _) returned options {
+    options.keep is none or Suite.keep called
+  }
+}
+
 // The search gets the effort and the seed that were asked for.
 claim before dissolve.shrink_around(_, _, _, search) {
   any cli.read<Options>(_, _, _, _, _) returned options {

@@ -20,6 +20,10 @@ pub spec fn makes_choice(case: [Size], choice: Choice) -> Bool {
   choice.setting < case.size and case[choice.setting] == choice.value
 }
 
+pub spec fn makes_all(case: [Size], choices: [Choice]) -> Bool {
+  every choice in choices { makes_choice(case, choice) }
+}
+
 pub spec fn avoids(case: [Size], forbidden: [Combination]) -> Bool {
   every combination in forbidden {
     any choice in combination { not makes_choice(case, choice) }

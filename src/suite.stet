@@ -5,8 +5,8 @@ import ./coverage
 import ./dissolve { SearchOptions }
 import ./earlier { EarlierSuite }
 import ./keeping
-import ./ledger { Ledger }
-import ./plan { Case, Plan }
+import ./ledger { Ledger, has_kept_cases, reuses_no_number }
+import ./plan { Case, Plan, has_distinct_names }
 import ./rules
 
 pub type Suite {
@@ -47,37 +47,16 @@ pub fn Suite.shrink(edit self, options: SearchOptions) {
 
 // Rebuilds the suite around the earlier cases, and returns what became of each of them.
 pub fn Suite.keep(edit self, earlier: EarlierSuite, options: SearchOptions) -> Ledger {
+  proved require has_distinct_names(@plan.settings)
   claim @plan == old @plan and @old_cases == old @old_cases
   claim result.plan == @plan and result.earlier == earlier
   claim @earlier_count == result.allowed_count()
-
-  // A case that isn't retired is in the suite, under its own number.
-  claim every was, fate in result.fates {
-    if fate is :kept(case) {
-      any at, number in @numbers { number == earlier.cases[was].number and @cases[at] == case }
-    }
-  }
-
-  // An earlier number never goes to another case, even if its own is retired.
-  claim every at, number in @numbers {
-    every was, case in earlier.cases {
-      if number.value() == case.number.value() { result.fates[was] == :kept(@cases[at]) }
-    }
-  }
+  claim has_kept_cases(result, @numbers, @cases) and reuses_no_number(result, @numbers, @cases)
 
   var ledger = Ledger.new(@plan, earlier)
   added = keeping.fit_to_plan(edit ledger, @cases, options)
-
-  var cases = List<Case>(), numbers = List<CaseNumber>()
-  for at, fate in ledger.fates {
-    :kept(case) = fate else continue
-    cases.push(case)
-    numbers.push(earlier.cases[at].number)
-  }
-
-  highest = earlier.cases.last()?.number else CaseNumber.zero()
-  numbers.append(numbers_after(highest, added.size))
-  @replace_cases(cases + added, numbers, ledger.allowed_count())
+  (numbers, cases) = ledger.number_with(added)
+  @replace_cases(cases, numbers, ledger.allowed_count())
   ledger
 }
 
