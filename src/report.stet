@@ -39,6 +39,7 @@ pub fn pair_table(suite: Suite) -> Table {
 
   var rows: Table = [pair_headings]
   for first in 0..suite.plan.settings.size {
+    // As in each loop below, the rows so far are those of the part that's done.
     invariant rows
       == [pair_headings] + range_list(0, first).flat_map(done => rows_of_setting(suite, done))
 
