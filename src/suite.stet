@@ -29,6 +29,9 @@ pub type Suite {
 pub fn Suite.from_old(plan: Plan, old_cases: List<Case>) -> Suite {
   claim if succeeds { result.plan == plan and result.old_cases == old_cases }
   claim if succeeds { result.earlier_count == 0 }
+  claim if succeeds {
+    every at, number in result.numbers { number.value() == at + 1 }
+  }
 
   cases = Set.of(old_cases).into_list()
   if rules.find_breach(plan, old_cases, cases) is some(breach) { fail breach }
