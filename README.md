@@ -50,18 +50,49 @@ another `--seed`.
 | 20 × 10 | 262 | 189 | 3 s |
 | 100 × 10, with 200 forbidden combinations | 572 | 305 | 1 min |
 
-The exit code is 1 for a mistake in the plan, 2 for a wrong option or a file that can't be read or
-written, and 3 if the old generator fails, breaks the plan's rules or misses an allowed pair.
+The exit code is 1 for a mistake in the plan or in a kept suite, 2 for a wrong option or a file that
+can't be read or written, and 3 if the old generator fails, breaks the plan's rules or misses an
+allowed pair.
+
+## When the plan changes
+`--keep FILE` starts from a suite that `--out` saved, so that the testers' cases keep their numbers
+and values. FILE may be the one that `--out` replaces:
+
+    tmp/main examples/portal.json --keep tmp/portal/suite.csv --out tmp/portal
+
+Earlier cases get values for any new settings, and a few cases are added for the pairs that are
+left. On the example, one more language adds four cases, and a new two-valued setting adds none. A
+case is retired if the plan no longer allows it, or if other cases test its pairs. Standard error
+says what changed:
+
+    The column "result" is dropped.
+    Case 3 is retired: "Edge" isn't a value of "browser".
+    Case 4 is retired: it's forbidden.
+    Case 7 is retired: other cases test its pairs.
+    Kept 5, added 2, retired 3.
+    The suite has 7 cases. The old one had 9.
+
+The last count is the old generator's, for the plan alone. A column that names no setting is
+dropped, so keep a copy of FILE if it has the testers' notes and `--out` will replace it. If some
+setting also has no column, FILE is refused. To rename a setting, rename its column too. NOTES.md
+has the exact rules.
+
+**A retired number can come back.** Added cases are numbered on from the highest number in FILE, and
+nothing else is remembered. So a number that an earlier run retired can go to a new case, if it's
+above all those in FILE.
 
 ## What's proved, checked and tested
 **Checked on every run,** before anything is printed or saved:
 - Every pair that the old suite tested is still tested.
 - No case has a forbidden combination.
 - Every required case is there, unchanged.
-- There are no more cases than the old suite has without its duplicates.
+- There are no more cases than the old suite has without its duplicates. With `--keep`, the earlier
+  cases that the plan still allows are counted with the old suite's.
 - Every case gives each setting one of its values.
 - Every allowed pair is tested. If the old generator leaves a pair out, the program works out for
   itself that every case with it is forbidden, or else it stops.
+- With `--keep`, an earlier case that stays has the same value as before for each setting in FILE.
+  One that's retired because other cases test its pairs is an allowed case, so they do.
 
 **Proved:**
 - The plan has just the settings, forbidden combinations and required cases that are in the
@@ -70,9 +101,14 @@ written, and 3 if the old generator fails, breaks the plan's rules or misses an 
 - The check accepts exactly the suites that keep the first five rules (src/rules.stet), and never
   one that misses an allowed pair (src/coverage.stet). No suite can skip it (src/suite.stet). It's
   given that plan and the generator's own cases.
-- The suite's table numbers the cases from 1, and has the names of their values. The pair table has
-  one row for each pair, in the plan's order, with the numbers of exactly the cases that test it
-  (src/tables.stet).
+- The suite's table has each case's number, in rising order, and the names of its values. A suite
+  that's made afresh is numbered from 1. The pair table has one row for each pair, in the plan's
+  order, with the numbers of exactly the cases that test it (src/tables.stet).
+- With `--keep`, each row of FILE becomes one earlier case, with the row's number and the cells
+  under the settings' names (src/earlier.stet). Each earlier case is either retired, or is in the
+  suite under its own number, and that number goes to no other case. One that's retired for a value
+  has a value that the plan lacks. One that's retired as forbidden has no such value, and is
+  forbidden whatever values the new settings take (src/ledger.stet).
 - A row says "none" only if no allowed case has the pair. It then says "none: forbidden" exactly
   when a forbidden combination is that pair, or one of its values alone.
 - Once the check has passed, a plan is refused with "every possible case is forbidden" if, and only
@@ -85,9 +121,14 @@ written, and 3 if the old generator fails, breaks the plan's rules or misses an 
   failed, the program would stop with no output.
 - That a plan with a mistake in it gets the right message.
 - Which names count as looking alike.
+- With `--keep`: splitting FILE into cells and taking off their `'`, which files are refused, and
+  the lines on standard error. Also which earlier case a required one takes, which are retired
+  because others test their pairs, the order and numbers of added cases, that each has a pair of its
+  own, and that an unchanged plan gives the same tables.
 - How small the suites are, how fast the search is, what it does with its effort and seed, and that
-  required cases come first.
+  required cases come first without `--keep`.
 - Printing the tables, and saving them as CSV. The proofs stop at the text of each cell, and a
   spreadsheet may show a value such as `DEC25` as a date (NOTES.md).
 - That a saved table belongs to the suite beside it, even after a crash or two runs at once, and
-  that both files keep their permissions.
+  that both files keep their permissions. That two runs which keep and replace one suite take turns,
+  and that a case is reported as retired before it leaves the saved suite.
