@@ -1,14 +1,17 @@
 # Notes
 
 ## Open questions
-The ticket for `--keep` leaves these open. Each has the answer that the program gives today.
+The ticket for `--group-by` doesn't mention `--keep`. Each question about using both has the answer
+that the program gives today.
 
-- **Is a blank line in FILE a row of the wrong length?** No, it's skipped, since editors often
-  leave one at the end. A row of empty cells is refused, since it has no case number.
-- **Is a FILE that isn't UTF-8 malformed, or unreadable?** Malformed, so the exit code is 1, as it
-  is for such a plan. The message names the line.
-- **If several of a case's values aren't in the plan, which is named?** The first in the plan's
-  order of settings, so that the order of FILE's columns makes no difference.
+- **Are kept cases numbered 1, 2, 3 down the page?** No. That would give a number in FILE to a
+  different case, against rule 8. They're grouped under their own numbers, so a group may not be one
+  run such as "cases 1 to 6".
+- **How are added cases numbered?** Down the page, on from the highest number in FILE. So an added
+  case may get another number than it would without `--group-by`.
+- **Does rule 9 stop a kept suite from being grouped in another way?** No, it's read as being about
+  runs with the same `--group-by`, or none. If the option is added, changed or left out, the suite's
+  rows change places, and nothing else changes in either table.
 
 ## Rules that must always hold
 1. Every pair that the old suite tested is still tested.
@@ -23,6 +26,9 @@ The ticket for `--keep` leaves these open. Each has the answer that the program 
 8. With `--keep FILE`, a number in FILE never goes to a different case. It's either reported as
    retired, for a true reason, or has the same value as before for each setting that FILE has.
 9. With an unchanged plan, keeping a saved suite gives the same two tables.
+10. With `--group-by SETTING`, all the cases that have one value of SETTING are listed together.
+11. Grouping costs no extra case: the suite has exactly the cases that the same command gives
+    without `--group-by`.
 
 ## Other rules
 - A pair isn't allowed if every case that has it would be forbidden, even if no rule names it.
@@ -39,7 +45,7 @@ The ticket for `--keep` leaves these open. Each has the answer that the program 
 - Two names look alike if they differ only in spaces at their ends, the width of a gap between
   words, invisible characters or how an accent was typed. A control character counts as a space.
   Letters that only resemble each other, such as Latin and Cyrillic "a", don't count.
-- Without `--keep`, required cases come first, in the plan's order.
+- Without `--keep` or `--group-by`, required cases come first, in the plan's order.
 - A required case that's listed twice appears once, and takes at most one earlier case.
 - The pair table has every pair, in the plan's order. One that can't be tested says why.
 - The sizes of the old and new suites go to standard error.
@@ -53,6 +59,8 @@ With `--keep FILE`:
 - FILE is read without the `'` that was put before a cell. Its byte-order mark is optional, and its
   lines end in LF or CR LF. Its first column is `case`. The other columns, and the rows, come in any
   order. FILE may be the one that `--out` replaces.
+- A blank line in FILE is skipped. A row of empty cells is refused, since it has no case number.
+- A FILE that isn't UTF-8 is malformed, so the exit code is 1. The message names the line.
 - A case number is plain digits, of any length, so `007` is case 7. Numbers may have gaps.
 - A column that names no setting is dropped, and a setting with no column is new. FILE is refused if
   there are both, and for malformed CSV, a wrong first heading, two columns for one setting, a row
@@ -69,9 +77,20 @@ With `--keep FILE`:
      other remaining cases test all of its pairs.
 - Added cases are numbered on from the highest in FILE, even if that's retired: first the required,
   in the plan's order, then the rest, sorted by the plan's order of values, first setting first.
-  Both tables list the numbers in rising order.
+  Both tables list the numbers in rising order. For `--group-by`, see below.
 - Standard error gives dropped columns, then retired cases by number, each with the first reason
   that applies, then the sizes. A control character in a name is escaped there, as in `\x0a`.
+- If several of a case's values aren't in the plan, the first in its order of settings is named.
 - With `--out`, the retired cases are reported before anything is saved, so that a save that's cut
   short can't hide them. If that report can't be written, the exit code is 2, and nothing is saved.
 - Runs that save in one folder take turns, from before FILE is read.
+
+With `--group-by SETTING`:
+- The groups are in the plan's order of SETTING's values, with nothing between them. Each has its
+  required cases first, in the plan's order, and then the rest, sorted by the plan's order of
+  values, first setting first.
+- The cases are numbered 1, 2, 3 down the page. With `--keep`, earlier cases keep their numbers, and
+  just the added ones are numbered down the page, on from the highest in FILE. The pair table lists
+  the numbers in rising order either way.
+- A SETTING that isn't exactly a setting's name is a wrong option, with exit code 2. The message
+  gives the name, as soon as the plan has been read, and before any FILE is.
