@@ -14,17 +14,17 @@ pub type Table = List<List<Text>>
 pub fn suite_table(suite: Suite) -> Table {
   claim result.size == 1 + suite.cases.size
   claim result[0] == ["case"] + suite.plan.settings.map(setting => setting.name)
-  claim every at, case in suite.cases {
-    shows_case(result[1 + at], suite.plan, suite.numbers[at].value(), case)
+  claim every line, at in suite.order {
+    shows_case(result[1 + line], suite.plan, suite.numbers[at].value(), suite.cases[at])
   }
 
   var headings: List<Text> = ["case"]
   for setting in suite.plan.settings { headings.push(setting.name) }
 
   var rows: Table = [headings]
-  for at, case in suite.cases {
+  for at in suite.order {
     var row: List<Text> = [suite.numbers[at].decimal()]
-    for setting, value in case { row.push(suite.plan.settings[setting].values[value]) }
+    for setting, value in suite.cases[at] { row.push(suite.plan.settings[setting].values[value]) }
     rows.push(row)
   }
 

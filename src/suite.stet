@@ -4,6 +4,7 @@ import ./case_number { CaseNumber, are_rising, numbers_after }
 import ./coverage
 import ./dissolve { SearchOptions }
 import ./earlier { EarlierSuite }
+import ./grouping
 import ./keeping
 import ./ledger { Ledger, has_kept_cases, reuses_no_number }
 import ./plan { Case, Plan, has_distinct_names }
@@ -15,6 +16,8 @@ pub type Suite {
   pub readonly earlier_count: Size = 0,  // With --keep, how many earlier cases the plan allows.
   pub readonly cases: List<Case>,
   pub readonly numbers: List<CaseNumber>,  // One for each of the cases.
+  pub readonly kept_count: Size = 0,  // This many, at the start, have numbers from an earlier run.
+  pub readonly order: List<Size>,  // The positions of the cases, as they're listed down the page.
 }
   claim @numbers.size == @cases.size and are_rising(@numbers)
   claim rules.all_can_run(@plan, @cases)
@@ -37,7 +40,8 @@ pub fn Suite.from_old(plan: Plan, old_cases: List<Case>) -> Suite {
   if rules.find_breach(plan, old_cases, cases) is some(breach) { fail breach }
   if coverage.misses_a_pair(plan, old_cases) { fail rules.Breach.pair_missed }
 
-  Suite { plan, old_cases, cases, numbers: numbers_after(CaseNumber.zero(), cases.size) }
+  numbers = numbers_after(CaseNumber.zero(), cases.size)
+  Suite { plan, old_cases, cases, numbers, order: grouping.ungrouped(cases.size) }
 }
 
 pub fn Suite.shrink(edit self, options: SearchOptions) {
@@ -60,7 +64,16 @@ pub fn Suite.keep(edit self, earlier: EarlierSuite, options: SearchOptions) -> L
   added = keeping.fit_to_plan(edit ledger, @cases, options)
   (numbers, cases) = ledger.number_with(added)
   @replace_cases(cases, numbers, ledger.allowed_count())
+  @kept_count = cases.size - added.size
   ledger
+}
+
+// Lists the cases by their values of one setting. The new numbers are dealt out again, down the
+// page. Testers have logged bugs against the earlier ones, so those stay with their cases.
+pub fn Suite.group_by(edit self, setting: Size) {
+  added = @cases[@kept_count..]
+  @cases = @cases[..@kept_count] + grouping.order(@plan, setting, added).map(at => added[at])
+  @order = grouping.order(@plan, setting, @cases)
 }
 
 fn Suite.replace_cases(
@@ -75,5 +88,6 @@ fn Suite.replace_cases(
     panic("the search has a bug: {breach.message}")
   }
 
+  @order = grouping.ungrouped(cases.size)
   (@cases, @numbers, @earlier_count) = (cases, numbers, earlier_count)
 }

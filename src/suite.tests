@@ -23,6 +23,24 @@ test "added cases are numbered on from the highest earlier one, even if that's r
   expect suite.cases == [[1, 1], [0, 0], [0, 1], [1, 0]]
 }
 
+fn Suite.listed(self) -> List<Text> { @order.map(at => "{@numbers[at]}: {@cases[at]}") }
+
+test "a grouped suite is numbered down the page" {
+  plan = plan_of([2, 2])
+  var suite = Suite.from_old(plan, every_case([2, 2]))
+  suite.group_by(1)
+  expect suite.listed() == ["1: [0, 0]", "2: [1, 0]", "3: [0, 1]", "4: [1, 1]"]
+}
+
+test "grouping leaves earlier cases their numbers, and numbers the added ones down the page" {
+  plan = plan_of([2, 2])
+  var suite = Suite.from_old(plan, every_case([2, 2]))
+  earlier = EarlierSuite.read(plan.settings, "case,s0,s1\n10,v0,v0\n9,v1,v1")
+  _ = suite.keep(earlier, SearchOptions { effort: 0, seed: 0 })
+  suite.group_by(1)
+  expect suite.listed() == ["10: [0, 0]", "11: [1, 0]", "12: [0, 1]", "9: [1, 1]"]
+}
+
 type Position = Int where 0 <= it <= 2
 type Picks = [Position?; 4]  // For each of four settings, a value or none.
 
