@@ -1,4 +1,4 @@
-// fewer-cases PLAN [--keep FILE] [--out FOLDER] [--effort MOVES] [--seed N]
+// fewer-cases PLAN [--keep FILE] [--group-by SETTING] [--out FOLDER] [--effort MOVES] [--seed N]
 import cli
 import io
 import system
@@ -15,14 +15,21 @@ import ./suite { Suite }
 data Options {
   plan: cli.File,          // a JSON file of settings, forbidden combinations and required cases
   keep: cli.File?,         // start from this saved suite.csv, and keep its cases and their numbers
+  group_by: Text?,         // list the cases that share a value of this setting together
   out: cli.File?,          // save suite.csv and pairs.csv in this folder, in place of printing them
   effort: Size = 100_000,  // how many moves to try before giving up on a case
   seed: Int = 0,           // another number gives another suite
 }
 
 Options is cli.Cli {
-  plan as "PLAN", keep as "--keep FILE", out as "--out FOLDER", effort as "--effort MOVES"
+  plan as "PLAN",
+  keep as "--keep FILE",
+  group_by as "--group-by SETTING",
+  out as "--out FOLDER",
+  effort as "--effort MOVES"
 }
+
+data UnknownSetting { name: Text }
 
 // The plan is read from the whole of the file that was named.
 claim before Plan.read(source) {
@@ -71,6 +78,7 @@ claim never uses files except [files.read, io.make_folders, io.lock, io.save]
 
 fn run(options: Options) {
   plan = Plan.read(io.read(options.plan.path()))
+  group_by = options.group_by.map(name => find_setting(plan, name))
 
   // If two runs both read the suite that they replace, they'd give one number to two cases.
   var lock: io.Lock? = none
@@ -91,6 +99,8 @@ fn run(options: Options) {
     suite.shrink(search)
   }
 
+  if group_by is some(setting) { suite.group_by(setting) }
+
   if options.out is some(folder) {
     // This comes first, since once the kept file is replaced, no later run could report on it.
     output.print_changes(changes)
@@ -101,6 +111,10 @@ fn run(options: Options) {
   }
 
   io.print_error(report.summary(suite))
+}
+
+fn find_setting(plan: Plan, name: Str) -> Size {
+  plan.settings.find_where(setting => setting.name == name) else fail UnknownSetting { name }
 }
 
 fn refuse_if_empty(suite: Suite) {
@@ -124,6 +138,9 @@ fn main() -> u8 {
       InvalidSuite(invalid) => {
         file = options.keep else panic("only --keep reads a suite")
         report_error(1, "{file}: {invalid.message}")
+      }
+      UnknownSetting(unknown) => {
+        report_error(2, "--group-by: there's no setting \"{unknown.name}\"")
       }
       io.Error(failure) => report_error(2, "{failure}")
       GeneratorError(failure) => report_error(3, "the old generator failed: {failure.message}")
