@@ -856,6 +856,13 @@ fn saved_rows(name: Str) -> List<List<Text>> {
 
 // Checks the numbers and the headings of the saved suite, and returns its cases.
 fn saved_cases(plan: ClientPlan) -> Numbered {
+  cases = listed_cases(plan)
+  expect cases.keys().is_sorted()
+  cases
+}
+
+// The same for a grouped suite, whose numbers needn't rise.
+fn listed_cases(plan: ClientPlan) -> Numbered {
   rows = saved_rows("suite.csv")
   expect rows[0] == ["case"] + plan.settings.keys()
 
@@ -863,7 +870,7 @@ fn saved_cases(plan: ClientPlan) -> Numbered {
   for row in rows[1..] {
     number = row[0].to_int() else panic("it isn't a number")
     expect row[0] == "{number}" and row.size == rows[0].size
-    expect cases.all((above, _) => above < number)
+    expect not cases.has(number)
     cases[number] = Map.of_pairs(List.filled_by(row.size - 1, n => (rows[0][n + 1], row[n + 1])))
   }
 
@@ -900,9 +907,9 @@ test "the saved tables keep every rule of the client's file" (seed: Int) with sc
   })
 }
 
-fn check_keeping_changes_nothing() {
+fn check_keeping_changes_nothing(options: Str = "") {
   tables = saved_tables()
-  result = run_command("plan.json {keep_in_place} --seed 5")
+  result = run_command("plan.json {keep_in_place} --seed 5 {options}")
   expect result.exit_code == 0 and result.stderr.contains(", added 0, retired 0.")
   expect saved_tables() == tables
 }
@@ -1039,4 +1046,57 @@ fn expected_changes(
 
   kept = cases.count((number, _) => earlier.has(number))
   lines + ["Kept {kept}, added {cases.size - kept}, retired {lines.size}."]
+}
+
+fn in_groups(plan: ClientPlan, name: Str, cases: [Names]) -> List<Names> {
+  var listed = List<Names>()
+  for value in plan.settings[name] {
+    // The allowed cases are already in the plan's order of values, first setting first.
+    for case in plan.required + allowed_cases(plan) {
+      if case[name] == value and cases.has(case) { listed.push_unique(case) }
+    }
+  }
+
+  listed
+}
+
+fn numbered_down_the_page(listed: [Names], kept: Numbered, highest: Int) -> Numbered {
+  var numbered: Numbered = Map(), last = highest
+  for case in listed {
+    if kept.keys().first_where(number => kept[number] == case) is some(own) {
+      numbered[own] = case
+    } else {
+      last += 1
+      numbered[last] = case
+    }
+  }
+
+  numbered
+}
+
+test "--group-by only rearranges what the same command gives without it" (seed: Int, is_kept: Bool)
+    with scenarios {
+  plan = random_plan(seed, padded: "off ")
+  allowed = allowed_cases(plan)
+  var rng = random.new(~seed)
+  name = some_of(plan.settings.keys(), 1, edit rng)[0]
+  (columns, in_file) = random_earlier(plan, edit rng)
+  earlier: Numbered = if is_kept { in_file } else { Map() }
+  command = "plan.json --out out --effort 100" + if is_kept { " --keep earlier.csv" } else { "" }
+  with_earlier(json.encode(plan), shuffled_file(columns, earlier, edit rng), () => {
+    result = run_command(command)
+    ungrouped: Numbered = if allowed.is_empty() { Map() } else { saved_cases(plan) }
+    expect run_command("{command} --group-by '{name}'") == result
+    if allowed.is_empty() { return }
+
+    var kept = copy ungrouped
+    kept.retain((number, _) => earlier.has(number))
+    listed = in_groups(plan, name, ungrouped.values())
+    expected = numbered_down_the_page(listed, kept, highest: earlier.keys().max() else 0)
+    expect listed_cases(plan).entry_list() == expected.entry_list()
+
+    rising = Map.of(expected.keys().sorted(), number => (number, expected[number]))
+    expect saved_rows("pairs.csv") == expected_pair_table(plan, allowed, rising)
+    check_keeping_changes_nothing("--group-by '{name}'")
+  })
 }

@@ -161,6 +161,26 @@ class CommandTest(unittest.TestCase):
         settings["s3"].remove("new")
         self.assertEqual(self.keep(plan, settings)[1], 10)
 
+    def test_a_long_suite_is_grouped_and_then_kept_in_other_groups(self):
+        def group_by(name, *options):
+            command = [os.environ["PROGRAM"], "--group-by", name, "plan.json", "--out", "out", *options]
+            subprocess.run(command, capture_output=True, check=True)
+            cases = saved_cases(settings)
+            groups = itertools.groupby(case[name] for case in cases.values())
+            self.assertEqual([value for value, _ in groups], settings[name])
+            self.check_pairs(plan, cases, ungrouped)
+            return cases
+
+        plan = random_plan([40, 30, 3], 0)
+        settings = plan["settings"]
+        self.shrink(plan)
+        ungrouped = list(saved_cases(settings).values())
+
+        grouped = group_by("s1")
+        self.assertCountEqual(grouped.values(), ungrouped)
+        self.assertEqual(list(grouped), list(range(1, len(ungrouped) + 1)))
+        self.assertEqual(group_by("s2", "--keep", "out/suite.csv"), grouped)
+
     def test_long_lists_of_values(self):
         self.shrink(random_plan([60, 50, 4, 3], 20))
 
