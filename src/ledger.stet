@@ -132,15 +132,24 @@ pub spec fn reuses_no_number(ledger: Ledger, numbers: [CaseNumber], cases: [Case
   }
 }
 
+// The first `count` numbers are earlier ones, and the rest aren't.
+pub spec fn has_earlier_first(ledger: Ledger, numbers: [CaseNumber], count: Int) -> Bool {
+  every at, number in numbers {
+    (at < count) == any case in ledger.earlier.cases { case.number.value() == number.value() }
+  }
+}
+
 // Returns the numbers and the cases of the whole suite: those that are kept, and then those added.
 pub fn Ledger.number_with(self, added: [Case]) -> (List<CaseNumber>, List<Case>) {
   claim are_rising(result.0)
   claim has_kept_cases(self, result.0, result.1) and reuses_no_number(self, result.0, result.1)
+  claim has_earlier_first(self, result.0, result.1.size - added.size)
 
   earlier = @earlier.cases
   var numbers = List<CaseNumber>(), cases = List<Case>()
   for was, fate in @fates {
     invariant are_rising(numbers) and reuses_no_number(self, numbers, cases)
+    invariant has_earlier_first(self, numbers, numbers.size)
     invariant every number in numbers {
       was > 0 and number.value() <= earlier[was - 1].number.value()
     }

@@ -4,6 +4,8 @@ import io
 import system
 import ./dissolve { SearchOptions }
 import ./earlier { EarlierSuite, InvalidSuite }
+import ./grouping { is_grouped, never_goes_back }
+import ./ledger { has_kept_cases, reuses_no_number }
 import ./old_generator { GeneratorError }
 import ./output
 import ./plan { Case, InvalidPlan, Plan }
@@ -65,6 +67,36 @@ claim before report.suite_table(_) {
     options.keep is none or Suite.keep called
   }
 }
+
+// Grouped or not, the suite that's shown gives no earlier number to another case.
+claim before report.suite_table(shown) {
+  every Suite.keep(_, _, _) returned ledger {
+    has_kept_cases(ledger, shown.numbers, shown.cases)
+      and reuses_no_number(ledger, shown.numbers, shown.cases)
+  }
+}
+
+// It's grouped by the setting that was named, or else listed by number.
+claim before report.suite_table(shown) {
+  any cli.read<Options>(_, _, _, _, _) returned options {
+    match options.group_by {
+      some(name) => any at, setting in shown.plan.settings {
+        setting.name == name
+          and is_grouped(shown.plan, at, shown.cases, shown.order)
+          and never_goes_back(at, shown.cases, shown.order)
+      }
+      none => shown.order == range_list(0, shown.cases.size)
+    }
+  }
+}
+
+// Without --keep, it's numbered 1, 2, 3 down the page.
+claim before report.suite_table(shown) {
+  Suite.keep called or every line, at in shown.order { shown.numbers[at].value() == line + 1 }
+}
+
+// Grouping comes after the search, so it can't change which cases are found.
+claim before dissolve.shrink_around(_, _, _, _) { Suite.group_by never called }
 
 // The search gets the effort and the seed that were asked for.
 claim before dissolve.shrink_around(_, _, _, search) {
