@@ -54,6 +54,20 @@ The exit code is 1 for a mistake in the plan or in a kept suite, 2 for a wrong o
 can't be read or written, and 3 if the old generator fails, breaks the plan's rules or misses an
 allowed pair.
 
+## Grouping by one setting
+`--group-by SETTING` lets a tester finish with one of its values before starting the next:
+
+    tmp/main examples/portal.json --group-by system
+
+On the example, cases 1 to 4 are then on Windows, 5 to 11 on macOS and 12 to 16 on Android. They're
+the same cases as without the option. The groups follow the plan's order of values. Each has its
+required cases first, and then the rest, sorted by the plan's order of values. SETTING has to match
+a setting's name exactly.
+
+**With `--keep` too, earlier cases keep their numbers,** since testers have logged bugs against
+them. The cases are still grouped, but a group's numbers may not be one run. Added cases are
+numbered down the page, on from the highest earlier number.
+
 ## When the plan changes
 `--keep FILE` starts from a suite that `--out` saved, so that the testers' cases keep their numbers
 and values. FILE may be the one that `--out` replaces:
@@ -101,9 +115,13 @@ above all those in FILE.
 - The check accepts exactly the suites that keep the first five rules (src/rules.stet), and never
   one that misses an allowed pair (src/coverage.stet). No suite can skip it (src/suite.stet). It's
   given that plan and the generator's own cases.
-- The suite's table has each case's number, in rising order, and the names of its values. A suite
-  that's made afresh is numbered from 1. The pair table has one row for each pair, in the plan's
-  order, with the numbers of exactly the cases that test it (src/tables.stet).
+- The suite's table has each case once, with its number and the names of its values. A suite that's
+  made afresh is numbered 1, 2, 3 down the page. A kept one is listed by number, unless it's
+  grouped. The pair table has one row for each pair, in the plan's order, with the numbers of
+  exactly the cases that test it, in rising order (src/tables.stet).
+- With `--group-by`, the cases that have one value of that setting are listed together, in the order
+  given above (src/grouping.stet). Grouping comes after the search, and adds, drops or changes no
+  case. It never gives an earlier number to another case.
 - With `--keep`, each row of FILE becomes one earlier case, with the row's number and the cells
   under the settings' names (src/earlier.stet). Each earlier case is either retired, or is in the
   suite under its own number, and that number goes to no other case. One that's retired for a value
@@ -125,8 +143,10 @@ above all those in FILE.
   the lines on standard error. Also which earlier case a required one takes, which are retired
   because others test their pairs, the order and numbers of added cases, that each has a pair of its
   own, and that an unchanged plan gives the same tables.
+- With `--group-by`: that a wrong name is refused before the search, that the search's result and
+  standard error are the same as in a run without it, and the numbers of cases that `--keep` adds.
 - How small the suites are, how fast the search is, what it does with its effort and seed, and that
-  required cases come first without `--keep`.
+  required cases come first without `--keep` or `--group-by`.
 - Printing the tables, and saving them as CSV. The proofs stop at the text of each cell, and a
   spreadsheet may show a value such as `DEC25` as a date (NOTES.md).
 - That a saved table belongs to the suite beside it, even after a crash or two runs at once, and
