@@ -96,7 +96,9 @@ nothing else is remembered. So a number that an earlier run retired can go to a 
 above all those in FILE.
 
 ## What's proved, checked and tested
-**Checked on every run,** before anything is printed or saved:
+**Checked on every run.** If one of these doesn't hold, the program stops before it prints or saves
+a suite. It's proved that the check can't be skipped, and lets no bad suite through (src/rules.stet,
+src/coverage.stet, src/suite.stet, src/ledger.stet).
 - Every pair that the old suite tested is still tested.
 - No case has a forbidden combination.
 - Every required case is there, unchanged.
@@ -104,47 +106,45 @@ above all those in FILE.
   cases that the plan still allows are counted with the old suite's.
 - Every case gives each setting one of its values.
 - Every allowed pair is tested. If the old generator leaves a pair out, the program works out for
-  itself that every case with it is forbidden, or else it stops.
+  itself that every case with it is forbidden.
 - With `--keep`, an earlier case that stays has the same value as before for each setting in FILE.
-  One that's retired because other cases test its pairs is an allowed case, so they do.
+  If one is retired because other cases test its pairs, they do test them.
 
 **Proved:**
 - The plan has just the settings, forbidden combinations and required cases that are in the
-  client's file, with none lost, added or changed (src/plan.stet). No two settings, and no two
-  values of one setting, have names that look alike.
-- The check accepts exactly the suites that keep the first five rules (src/rules.stet), and never
-  one that misses an allowed pair (src/coverage.stet). No suite can skip it (src/suite.stet). It's
-  given that plan and the generator's own cases.
+  client's file, with none lost, added or changed (src/plan.stet).
+- No two settings, and no two values of one setting, have names that look alike.
 - The suite's table has each case once, with its number and the names of its values. A suite that's
   made afresh is numbered 1, 2, 3 down the page. A kept one is listed by number, unless it's
-  grouped. The pair table has one row for each pair, in the plan's order, with the numbers of
-  exactly the cases that test it, in rising order (src/tables.stet).
-- With `--group-by`, the cases that have one value of that setting are listed together, in the order
-  given above (src/grouping.stet). Grouping comes after the search, and adds, drops or changes no
-  case. It never gives an earlier number to another case.
-- With `--keep`, each row of FILE becomes one earlier case, with the row's number and the cells
-  under the settings' names (src/earlier.stet). Each earlier case is either retired, or is in the
-  suite under its own number, and that number goes to no other case. One that's retired for a value
-  has a value that the plan lacks. One that's retired as forbidden has no such value, and is
-  forbidden whatever values the new settings take (src/ledger.stet).
+  grouped.
+- The pair table has one row for each pair, in the plan's order, with the numbers of exactly the
+  cases that test it, in rising order (src/tables.stet).
 - A row says "none" only if no allowed case has the pair. It then says "none: forbidden" exactly
   when a forbidden combination is that pair, or one of its values alone.
-- Once the check has passed, a plan is refused with "every possible case is forbidden" if, and only
-  if, that's true.
+- With `--group-by`, the cases that have one value of that setting are listed together, in the order
+  given above (src/grouping.stet). Grouping comes after the search, and adds, drops or changes no
+  case.
+- With `--keep`, each row that's read from FILE becomes one earlier case, with that row's number and
+  values (src/earlier.stet). That case is either retired, or in the suite under its own number. No
+  number in FILE goes to another case, even with `--group-by`.
+- A case is retired for a value only if the plan lacks that value. It's retired as forbidden only if
+  it's forbidden whatever values the new settings take (src/ledger.stet).
+- A plan is refused with "every possible case is forbidden" only if that's true.
 - Whenever the search runs, it's given the `--effort` and `--seed` that were asked for.
 
 **Only tested:**
-- That a valid plan gets a suite. It has to be accepted, the old generator and the search have to
-  pass the check, and the check has to recognize each pair that can't be tested. If any of those
-  failed, the program would stop with no output.
-- That a plan with a mistake in it gets the right message.
+- That a valid plan gets a suite, and the program doesn't refuse it or stop at the check.
+- That a plan which allows no case is always refused, and that each mistake gets the right message.
+- That the old generator is handed the plan correctly. "The old suite" above is whatever it returns.
 - Which names count as looking alike.
-- With `--keep`: splitting FILE into cells and taking off their `'`, which files are refused, and
-  the lines on standard error. Also which earlier case a required one takes, which are retired
-  because others test their pairs, the order and numbers of added cases, that each has a pair of its
-  own, and that an unchanged plan gives the same tables.
-- With `--group-by`: that a wrong name is refused before the search, that the search's result and
-  standard error are the same as in a run without it, and the numbers of cases that `--keep` adds.
+- With `--keep`, reading FILE: that it's split into the right rows and cells, that each `'` is taken
+  off, and which files are refused.
+- With `--keep`, that an earlier case which the plan allows is only retired as NOTES.md says, and
+  that standard error reports each retired case with its reason. Also which earlier case a required
+  one takes, the order and numbers of added cases, that each has a pair of its own, and that an
+  unchanged plan gives the same tables.
+- With `--group-by`, that a wrong name is refused before the search, and that the search's result
+  and standard error are the same as in a run without it.
 - How small the suites are, how fast the search is, what it does with its effort and seed, and that
   required cases come first without `--keep` or `--group-by`.
 - Printing the tables, and saving them as CSV. The proofs stop at the text of each cell, and a
