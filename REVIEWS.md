@@ -74,3 +74,77 @@ Each of these was seen, and could hurt a user. None breaks a written rule.
 - A FILE that's empty, cut short, doubled, a pipe, the pair table or the printed output. Links to
   the plan, the folder and the program, odd paths, and a full disk for standard output and error.
 - Up to 10,000 cases, 200 settings and 500 values, made afresh and then kept through a change.
+
+## 2027-01-07, a second review, at 7cf645c
+Two more bugs, of which the second is small. The code hasn't changed since the review above, so
+what that found still stands.
+
+### Bug: `--out` puts a `'` in the middle of some values, even in a required case
+**Input.** Run `tmp/main plan.json --out out` on this plan:
+
+    {
+      "settings": {"password": ["Pass;@word1", "admin';--", "name,-date"], "browser": ["Chrome"]},
+      "required": [{"password": "Pass;@word1", "browser": "Chrome"}]
+    }
+
+**The right answer** is those three values, as they're printed without `--out`. SPEC.md says that
+required cases remain unchanged, and the ticket that the files hold the rows that would have been
+printed. The one change that NOTES.md allows is a `'` *before* a cell.
+
+**What it did.** It exited with 0, gave no warning, and saved these in both files:
+
+| In the plan | In the cell |
+|-|-|
+| `Pass;@word1`, which is required | `Pass;'@word1` |
+| `admin';--` | `admin';'--` |
+| `name,-date` | `name,'-date` |
+
+So a tester who works from the file types the wrong password, and can't tell that the `'` isn't part
+of it. The same happens to `UTC,+05:30`, `-Wl,-z,now` and a value whose second line starts with
+`- `. `--keep` takes the marks off again, so a round trip doesn't show them. They do guard against
+formulas in a spreadsheet that's set to another separator. If the owner wants them for that, then
+testers need to be told.
+
+### Bug: the program panics if the old generator's process dies
+**Input.** Run `tmp/main plan.json --out out` on a plan of 400 on/off settings. After a second, send
+SIGKILL to the `python3` process below it, as the system may do when memory runs out. No plan was
+found that kills that process by itself.
+
+**The right answer** is "the old generator failed", with exit code 3, as README.md says.
+
+**What it did.** It exited with 101, and printed a stack trace under this line. Nothing was saved.
+
+    stopped: Panic at std/foreign.stet:193 "A call of foreign code failed. See the host's error for the reason."
+
+### For the owner to decide
+Each of these was seen, and could hurt a user. None breaks a written rule.
+
+1. **A blank column for a new setting retires every case.** Add `network` to the example, and add
+   that heading to suite.csv for the program to fill in. Keeping it in place gives "Kept 0, added
+   16, retired 16", exits with 0 and leaves no copy. Without the heading, all 16 are kept.
+2. **An edit to FILE during a run is lost in silence.** A row that was added to out/suite.csv while
+   `--keep out/suite.csv --out out` ran was gone afterwards, and the report said "retired 0".
+3. **A value can drop out of the suite with no warning.** Forbid Safari on macOS in the example, and
+   no case has Safari. Standard error gives just the sizes, so only the pair table shows why.
+4. **A setting that's taken out and put back gets other values under the same numbers.** With
+   `network` dropped for one run, and then restored along with a new language, 8 of the example's
+   16 cases had changed.
+5. **Some names that can be drawn differently are refused as looking alike:** the emoji flags of
+   England and Scotland, and a Telugu name with and without a zero-width non-joiner.
+6. **A new setting can retire most of a suite,** as a new value does in item 5 of the first review.
+   Adding 100 devices, each tied to one system, retired 579 of 828 cases that were still allowed.
+
+### What was tried, and held
+- 400 plans with many rules of two to five settings, judged against a list of every allowed case.
+  Each suite was right, was no larger than a greedy choice from that list, and stayed the same when
+  it was kept with another seed and effort.
+- Plans with cases that can't be dissolved, such as a channel for which most settings don't apply.
+  The search didn't give up early.
+- A million cases, 17,280 required cases, a FILE of all 17,280 possible cases, a new setting for
+  29,250 kept cases, and up to 200 devices tied to systems. Just the sizes and times were looked at.
+  The slowest took 42 s.
+- A plan that's empty, doubled, deeply nested, UTF-16 or Windows-1252, or has a byte-order mark, a
+  repeated name or a value of the wrong type. Seeds at their limits, and `--group-by` with a name
+  that's empty or starts with a dash.
+- Python's environment variables, modules of the same names in the working folder, closed standard
+  streams, and a missing main.foreign. Stopping the program leaves no Python running.
