@@ -29,6 +29,7 @@ that the program gives today.
 10. With `--group-by SETTING`, all the cases that have one value of SETTING are listed together.
 11. Grouping costs no extra case: the suite has exactly the cases that the same command gives
     without `--group-by`.
+12. A saved cell is exactly its name or value, with at most one `'` added, at its front.
 
 ## Other rules
 - A pair isn't allowed if every case that has it would be forbidden, even if no rule names it.
@@ -56,9 +57,11 @@ that the program gives today.
   or a time that's written with letters doesn't, and nor does `₹500`.
 
 With `--keep FILE`:
-- FILE is read without the `'` that was put before a cell. Its byte-order mark is optional, and its
-  lines end in LF or CR LF. Its first column is `case`. The other columns, and the rows, come in any
-  order. FILE may be the one that `--out` replaces.
+- A heading or a cell that's exactly how a setting's name, or one of that setting's values, is saved
+  means that one. Any other is read without each `'` that guards against a formula or a changed
+  number, whether it's before the cell or inside it.
+- FILE's byte-order mark is optional, and its lines end in LF or CR LF. Its first column is `case`.
+  The other columns, and the rows, come in any order. FILE may be the one that `--out` replaces.
 - A blank line in FILE is skipped. A row of empty cells is refused, since it has no case number.
 - A FILE that isn't UTF-8 is malformed, so the exit code is 1. The message names the line.
 - A case number is plain digits, of any length, so `007` is case 7. Numbers may have gaps.

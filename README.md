@@ -54,6 +54,11 @@ The exit code is 1 for a mistake in the plan or in a kept suite, 2 for a wrong o
 can't be read or written, and 3 if the old generator fails, breaks the plan's rules or misses an
 allowed pair.
 
+## The saved files
+Each cell holds its name or value exactly, except that one which a spreadsheet would run or change,
+such as `=1+1` or `10.10`, has a `'` before it. **Open the files split at commas,** since another
+separator could run part of a value, such as `a;=1+1`, as a formula.
+
 ## Grouping by one setting
 `--group-by SETTING` lets a tester finish with one of its values before starting the next:
 
@@ -90,6 +95,10 @@ The last count is the old generator's, for the plan alone. A column that names n
 dropped, so keep a copy of FILE if it has the testers' notes and `--out` will replace it. If some
 setting also has no column, FILE is refused. To rename a setting, rename its column too. NOTES.md
 has the exact rules.
+
+**Two values that differ only by a `'` can be confused.** Older versions also put a `'` inside some
+cells, and saved `admin';--` as `admin';'--`. Their suites can still be kept. But if a setting has
+both of those values, that cell is taken for the second. The same goes for two settings' names.
 
 **A retired number can come back.** Added cases are numbered on from the highest number in FILE, and
 nothing else is remembered. So a number that an earlier run retired can go to a new case, if it's

@@ -3,6 +3,7 @@
 import csv
 import system
 import ./case_number { CaseNumber }
+import ./cells { CellReader }
 import ./plan { Setting }
 
 // It has a value for each of the plan's settings, in their order, except for those that are new.
@@ -40,7 +41,7 @@ spec fn is_as_written(case: EarlierCase, settings: [Setting], header: [Text], ro
 }
 
 pub fn EarlierSuite.read(settings: [Setting], source: [u8]) -> EarlierSuite {
-  EarlierSuite.from_rows(settings, read_rows(source))
+  EarlierSuite.from_rows(settings, without_marks(settings, read_rows(source)))
 }
 
 fn read_rows(source: [u8]) -> List<Row> {
@@ -57,7 +58,25 @@ fn read_rows(source: [u8]) -> List<Row> {
     }
 
     if not has_row { break }
-    rows.push(Row { line: reader.line, cells: reader.row.map(cell => csv.unescape_formula(cell)) })
+    rows.push(Row { line: reader.line, cells: reader.row })
+  }
+
+  rows
+}
+
+fn without_marks(settings: [Setting], take rows: List<Row>) -> List<Row> {
+  if rows.is_empty() { return rows }
+
+  names = CellReader.new(settings.map(setting => setting.name))
+  for column in 0..rows[0].cells.size {
+    heading = names.read(rows[0].cells[column])
+    setting = settings.first_where(each => column > 0 and each.name == heading)
+    values = CellReader.new(setting?.values else [])
+
+    rows[0].cells[column] = heading
+    for edit row in rows[1..] {
+      if edit row.cells.get(column) is some(cell) { cell = values.read(cell) }
+    }
   }
 
   rows

@@ -68,3 +68,13 @@ test "a file in another encoding is refused" {
     message: "line 2: it isn't UTF-8",
   }
 }
+
+test "a cell is only matched with the values of its own setting" {
+  settings = [Setting { name: "a;'=", values: ["x;'="] }, Setting { name: "b;=", values: ["x;="] }]
+  expect EarlierSuite.read(settings, "case,b;'=,a;'=,c;'=\n1,x;'=,x;'=,\n2,'=y,y;'=,")
+    == EarlierSuite {
+      cases: [case(1, ["x;'=", "x;="]), case(2, ["y;=", "=y"])],
+      is_new: [false, false],
+      dropped: ["c;="],
+    }
+}

@@ -1,8 +1,8 @@
 // Prints a suite's two tables, or saves them for a spreadsheet.
-import csv
 import io
 import system
 import unicode
+import ./cells
 import ./report { Table }
 import ./suite { Suite }
 
@@ -41,10 +41,8 @@ pub fn save(suite: Suite, folder: Path, take held: io.Lock?) {
 }
 
 fn as_csv(rows: Table) -> Text {
-  // With :words, a spreadsheet won't turn version 10.10 into 10.1.
-  var writer = csv.Writer.for_people(',', rows[0].map(_ => csv.ColumnFormat.words))
-  for row in rows { writer.write_row(row) }
-
   // Excel needs this mark to read names such as తెలుగు.
-  "\u{feff}{writer.take_text()}"
+  var text = "\u{feff}"
+  for row in rows { text.add(cells.csv_line(row)) }
+  text
 }

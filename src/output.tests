@@ -1,3 +1,4 @@
+import csv
 import ./earlier { EarlierSuite }
 import ./plan { Setting }
 
@@ -99,4 +100,16 @@ test "no short name that's made of signs gets a mark inside it" {
       for third in pieces + ["", "a", "＝"] { check_cells("a", first + second + third) }
     }
   }
+}
+
+test "no two short values of one setting are taken for each other" {
+  ends = pieces + ["", "''"]
+  values = Set.of(
+    ends.flat_map(first => ends.flat_map(second => ends.map(third => first + second + third)))
+  ).into_list()
+  var rows: Table = [["case", "a"]]
+  for at, value in values { rows.push(["{at + 1}", value]) }
+
+  cases = EarlierSuite.read([Setting { name: "a", values }], as_csv(rows)).cases
+  for at, value in values { expect cases[at].values == [some(value)] }
 }
