@@ -841,6 +841,61 @@ test "a suite that was saved with a ' inside its cells is still kept" with scena
   })
 }
 
+test "a suite that's replaced can be brought back, with the testers' results" with scenarios {
+  old_plan = `{"settings": {"browser": ["Chrome", "Edge"], "language": ["English", "Telugu"]}}`
+  with_results = """
+    case,browser,language,result
+    2,Edge,Telugu,fail
+    3,Chrome,English,pass
+    5,Edge,English,pass
+    9,Chrome,Telugu,pass
+
+    """
+
+  changes = """
+    The column "result" is dropped.
+    Case 2 is retired: "Edge" isn't a value of "browser".
+    Case 5 is retired: "Edge" isn't a value of "browser".
+    Kept 2, added 2, retired 2.
+
+    """
+
+  stdout = """
+    case  browser  language
+    2     Edge     Telugu
+    3     Chrome   English
+    5     Edge     English
+    9     Chrome   Telugu
+
+    setting 1  value 1  setting 2  value 2  tested in
+    browser    Chrome   language   English  case 3
+    browser    Chrome   language   Telugu   case 9
+    browser    Edge     language   English  case 5
+    browser    Edge     language   Telugu   case 2
+
+    """
+
+  sizes = "The suite has 4 cases. The old one had 4.\n"
+  second = "case,browser,language\n1,Chrome,English\n"
+  with_plan(old_plan, () => {
+    write_file("new.json", old_plan.replace("Edge", "Firefox"))
+    write_file("out/suite.csv", with_results)
+    write_file("out/earlier-2.csv", second)
+    result = run_command("new.json {keep_in_place}")
+    expect read_file("out/earlier-1.csv") == with_results
+    expect result == CommandResult { stderr: changes + copy_line(1) + sizes }
+
+    kept = read_file("out/suite.csv")
+    expect run_command("new.json --out out") == CommandResult { stderr: copy_line(3) + sizes }
+    expect read_file("out/earlier-2.csv") == second and read_file("out/earlier-3.csv") == kept
+
+    stderr = "The column \"result\" is dropped.\nKept 4, added 0, retired 0.\n" + sizes
+    expect run_command("plan.json --keep out/earlier-1.csv") == CommandResult { stdout, stderr }
+  })
+}
+
+fn copy_line(number: Int) -> Text { "The earlier suite is in earlier-{number}.csv.\n" }
+
 // The rest compares the whole command with a list of every case. It knows settings and values only
 // by name, as the client and the testers do, and shares no code with the program.
 type Names = Map<Text, Text>
