@@ -3,6 +3,7 @@ import csv
 import glue
 import json { Json }
 import random
+import sim
 import unicode
 import server/scenarios { CommandResult, check_concurrent, read_file, run_command, write_file }
 import ./old_generator { OldGenerator }
@@ -895,6 +896,91 @@ test "a suite that's replaced can be brought back, with the testers' results" wi
 }
 
 fn copy_line(number: Int) -> Text { "The earlier suite is in earlier-{number}.csv.\n" }
+
+// What's under each of the first few names for a copy.
+fn copies() -> List<Text?> {
+  List.filled_by(3, at => read_file("out/earlier-{at + 1}.csv"))
+}
+
+const marked_up = "case,a,b,result\n1,x,y,pass\n"
+
+test "any suite.csv is copied once, when it changes" (held: List<u8>) with scenarios {
+  summary = "The suite has 1 case. The old one had 1.\n"
+  with_plan(other_plan, () => {
+    expect run_command("plan.json --out out") == CommandResult { stderr: summary }
+    expect copies() == [none, none, none]
+    if held == other_suite.bytes { return }
+
+    write_file("out/suite.csv", held)
+    expect run_command("plan.json --out out") == CommandResult { stderr: copy_line(1) + summary }
+    expect run_command("plan.json --out out") == CommandResult { stderr: summary }
+    expect scenarios.read_file_bytes("out/earlier-1.csv") == held
+    expect read_file("out/earlier-2.csv") is none
+  })
+}
+
+test "whatever fails, what suite.csv held is still in the folder, and so is each copy"
+    with scenarios {
+  command = "plan.json " + each("--out out", keep_in_place)
+  with_plan(other_plan, () => {
+    write_file("out/suite.csv", marked_up)
+    write_file("out/earlier-1.csv", "the first")
+    _ = simulate(() => run_command(command))
+    is_copied = copies() == ["the first", marked_up, none]
+    expect is_copied
+      or (copies() == ["the first", none, none] and read_file("out/suite.csv") == marked_up)
+
+    // Nothing that was left behind gets in the next run's way.
+    expect run_command(command).exit_code == 0
+    expect copies()[0] == "the first" and copies()[1] == marked_up
+    expect saved_tables() == (other_suite, other_pairs)
+  })
+}
+
+test "results that a tester saves during a run aren't lost" with scenarios {
+  command = "plan.json " + each("--out out", keep_in_place)
+  at_start = each(other_suite, "case,a,b\n1,w,y\n")
+  with_plan(other_plan, () => {
+    var lost_at = List<Int>(), operation = 0
+    loop {
+      operation += 1
+      folder = "out{operation}"
+      write_file("{folder}/suite.csv", at_start)
+      (_, edit_made) = sim.pause_at_file_operation(
+        operation,
+        1m,
+        () => run_command(command.replace(" out", " {folder}")),
+        _ => write_file("{folder}/suite.csv", marked_up),
+      )
+
+      if edit_made is none { break }
+      if not ["suite", "earlier-1"].any(name => read_file("{folder}/{name}.csv") == marked_up) {
+        lost_at.push(operation)
+      }
+    }
+
+    // No system can compare a file and replace it in one step, which leaves the rename itself.
+    expect lost_at.size <= 1
+  })
+}
+
+test "if the copy can't be made, neither table changes" with scenarios {
+  long = marked_up.repeat(10_000)
+  is_full = each(true, false)
+  with_plan(other_plan, () => {
+    write_file("out/suite.csv", long)
+    write_file("out/pairs.csv", "its pairs")
+    scenarios.main_host().edit_disk(disk => {
+      // There's still room for both of the new tables.
+      if is_full { disk.free_bytes = 100_000 } else { disk.denied = ["out/suite.csv"] }
+    })
+
+    result = run_command("plan.json --out out")
+    scenarios.main_host().edit_disk(disk => { disk.denied = [] })
+    expect result.exit_code == 2 and result.stderr.lines().size == 1
+    expect saved_tables() == (long, "its pairs") and copies() == [none, none, none]
+  })
+}
 
 // The rest compares the whole command with a list of every case. It knows settings and values only
 // by name, as the client and the testers do, and shares no code with the program.

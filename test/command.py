@@ -10,6 +10,7 @@ import pathlib
 import random
 import re
 import shutil
+import stat
 import subprocess
 import sys
 import unittest
@@ -48,12 +49,19 @@ def random_plan(value_counts, rule_count):
     return {"settings": settings, "forbidden": forbidden, "required": required}
 
 
+def save(plan):
+    pathlib.Path("plan.json").write_text(json.dumps(plan))
+    command = [os.environ["PROGRAM"], "plan.json", "--out", "out"]
+    return subprocess.run(command, capture_output=True, text=True)
+
+
 class CommandTest(unittest.TestCase):
+    def setUp(self):
+        shutil.rmtree("out", ignore_errors=True)
+
     def shrink(self, plan):
         """Checks every rule of NOTES.md, and returns the sizes of the old suite and the new."""
-        pathlib.Path("plan.json").write_text(json.dumps(plan))
-        command = [os.environ["PROGRAM"], "plan.json", "--out", "out"]
-        run = subprocess.run(command, capture_output=True, text=True)
+        run = save(plan)
         self.assertEqual((run.returncode, run.stdout), (0, ""), run.stderr)
 
         settings, old = plan["settings"], old_pairwise.make_suite(**plan)
@@ -125,7 +133,6 @@ class CommandTest(unittest.TestCase):
             return {path.name: path.lstat().st_mode for path in out.iterdir()}
 
         out = pathlib.Path("out")
-        self.addCleanup(shutil.rmtree, out)
         for name, mode, is_link in itertools.product(["suite.csv", "pairs.csv"], [0o640, 0o666], [False, True]):
             with self.subTest(name=name, mode=oct(mode), is_link=is_link):
                 shutil.rmtree(out, ignore_errors=True)
@@ -138,6 +145,36 @@ class CommandTest(unittest.TestCase):
                 before = details()
                 self.shrink(random_plan([3, 3], 0))
                 self.assertEqual(details(), before)
+
+    def test_a_copy_has_the_suites_bytes_and_permissions_and_an_unused_name(self):
+        out = pathlib.Path("out")
+        for mode, is_link in itertools.product([0o600, 0o640, 0o664, 0o777], [False, True]):
+            with self.subTest(mode=oct(mode), is_link=is_link):
+                shutil.rmtree(out, ignore_errors=True)
+                (out / "earlier-1.csv").mkdir(parents=True)
+                (out / "earlier-2.csv").symlink_to("nothing.csv")
+                if is_link:
+                    (out / "suite.csv").symlink_to("linked.csv")
+                (out / "suite.csv").write_bytes(b"caf\xe9\0\r")
+                (out / "suite.csv").chmod(mode)
+
+                self.assertEqual(save(random_plan([2, 2], 0)).returncode, 0)
+                self.assertEqual((out / "earlier-3.csv").read_bytes(), b"caf\xe9\0\r")
+                self.assertEqual((out / "earlier-3.csv").lstat().st_mode, stat.S_IFREG | mode)
+
+    def test_a_copy_is_not_overwritten_through_a_link(self):
+        out = pathlib.Path("out")
+        for name in ["suite.csv", "pairs.csv"]:
+            with self.subTest(name=name):
+                shutil.rmtree(out, ignore_errors=True)
+                save(random_plan([2, 2], 0))
+                save(random_plan([2, 3], 0))
+                (out / name).unlink()
+                (out / name).symlink_to("earlier-1.csv")
+
+                before = {path: path.read_bytes() for path in out.iterdir()}
+                self.assertEqual(save(random_plan([3, 3], 0)).returncode, 2)
+                self.assertEqual({path: path.read_bytes() for path in out.iterdir()}, before)
 
     def test_a_large_plan_loses_a_quarter_of_its_cases(self):
         old_size, size = self.shrink(random_plan([10] * 30, 100))
