@@ -30,6 +30,8 @@ that the program gives today.
 11. Grouping costs no extra case: the suite has exactly the cases that the same command gives
     without `--group-by`.
 12. A saved cell is exactly its name or value, with at most one `'` added, at its front.
+13. What a replaced suite.csv held is still in that folder, even if the run is cut short, and no
+    copy is ever overwritten.
 
 ## Other rules
 - A pair isn't allowed if every case that has it would be forbidden, even if no rule names it.
@@ -52,6 +54,11 @@ that the program gives today.
 - The sizes of the old and new suites go to standard error.
 - `--out` makes its folder, and replaces what's in both files, which keep their permissions. If a
   run fails or is cut short while it saves, pairs.csv may have just a line that says to run again.
+- If suite.csv is edited between being copied and being replaced, it stays as it was edited, and the
+  exit code is 2. Only an edit in the instant of the replacement itself can't be noticed.
+- A copy is reported as soon as it's made, and stays even if the run then fails. A run that's cut
+  short may leave .earlier.draft, which is removed when the next copy is made.
+- If suite.csv or pairs.csv is a link to a copy, the exit code is 2, and neither table changes.
 - The CSV files are for spreadsheets. They begin with a byte-order mark, and a cell that would be
   run as a formula or changed as a number, such as `=1+1` or `10.10`, has a `'` before it. A date
   or a time that's written with letters doesn't, and nor does `₹500`.

@@ -59,6 +59,12 @@ Each cell holds its name or value exactly, except that one which a spreadsheet w
 such as `=1+1` or `10.10`, has a `'` before it. **Open the files split at commas,** since another
 separator could run part of a value, such as `a;=1+1`, as a formula.
 
+Before `--out` replaces a suite.csv with different bytes, it copies that file as it is then, with
+its permissions. The copy goes in the same folder, under the first of the names earlier-1.csv,
+earlier-2.csv and so on that's unused, and standard error says `The earlier suite is in
+earlier-1.csv.` To go back to its cases, give it to `--keep`. If the copy can't be made, the exit
+code is 2, and neither table changes. The program never removes a copy.
+
 ## Grouping by one setting
 `--group-by SETTING` lets a tester finish with one of its values before starting the next:
 
@@ -92,9 +98,9 @@ says what changed:
     The suite has 7 cases. The old one had 9.
 
 The last count is the old generator's, for the plan alone. A column that names no setting is
-dropped, so keep a copy of FILE if it has the testers' notes and `--out` will replace it. If some
-setting also has no column, FILE is refused. To rename a setting, rename its column too. NOTES.md
-has the exact rules.
+dropped, so once `--out` has replaced FILE, the testers' notes are only in its copy. If some setting
+also has no column, FILE is refused. To rename a setting, rename its column too. NOTES.md has the
+exact rules.
 
 **Two values that differ only by a `'` can be confused.** Older versions also put a `'` inside some
 cells, and saved `admin';--` as `admin';'--`. Their suites can still be kept. But if a setting has

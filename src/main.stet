@@ -1,7 +1,9 @@
 // fewer-cases PLAN [--keep FILE] [--group-by SETTING] [--out FOLDER] [--effort MOVES] [--seed N]
 import cli
+import file_changes { Snapshot }
 import io
 import system
+import ./copies { LinkToCopy }
 import ./dissolve { SearchOptions }
 import ./earlier { EarlierSuite, InvalidSuite }
 import ./grouping { is_grouped, never_goes_back }
@@ -105,8 +107,20 @@ claim before dissolve.shrink_around(_, _, _, search) {
   }
 }
 
-// A file is only ever changed by `io.save`, which keeps its permissions and any link to it.
-claim never uses files except [files.read, io.make_folders, io.lock, io.save]
+// A table is only ever changed by a save, which keeps its permissions and any link to it.
+claim never uses files except [
+  files.read,
+  io.make_folders,
+  io.lock,
+  io.save,
+  Snapshot.replace_if_unchanged,
+  copies.add,
+]
+
+// What suite.csv held is only replaced with something else once it has been copied.
+claim before Snapshot.replace_if_unchanged(earlier, _, cases, _) {
+  if earlier.bytes is some(held) and held != cases { copies.add(contents: held) returned _ }
+}
 
 fn run(options: Options) {
   plan = Plan.read(io.read(options.plan.path()))
@@ -175,6 +189,9 @@ fn main() -> u8 {
         report_error(2, "--group-by: there's no setting \"{unknown.name}\"")
       }
       io.Error(failure) => report_error(2, "{failure}")
+      LinkToCopy(linked) => {
+        report_error(2, "--out: a table is a link to {linked.name}, which is never overwritten")
+      }
       GeneratorError(failure) => report_error(3, "the old generator failed: {failure.message}")
       Breach(breach) => report_error(3, "the old generator's suite is wrong: {breach.message}")
     }

@@ -434,7 +434,7 @@ test "the file that's kept may be the one that --out replaces" with scenarios {
   with_plan(plan, () => {
     write_file("out/suite.csv", saved)
     expect run_command("plan.json {keep_in_place}")
-      == CommandResult { stderr: "Kept 4, added 2, retired 0.\n" + sizes }
+      == CommandResult { stderr: "Kept 4, added 2, retired 0.\n" + copy_line(1) + sizes }
     expect run_command("plan.json --keep out/suite.csv")
       == CommandResult { stdout, stderr: "Kept 6, added 0, retired 0.\n" + sizes }
   })
@@ -959,8 +959,9 @@ test "results that a tester saves during a run aren't lost" with scenarios {
       }
     }
 
-    // No system can compare a file and replace it in one step, which leaves the rename itself.
-    expect lost_at.size <= 1
+    // No system can compare a file and replace it in one step. The library's last look comes after
+    // its sync, and five quick operations before the file has been replaced.
+    expect lost_at.all(at => at < lost_at[0] + 5)
   })
 }
 
@@ -1302,7 +1303,11 @@ test "--group-by only rearranges what the same command gives without it" (seed: 
   with_earlier(json.encode(plan), shuffled_file(columns, earlier, edit rng), () => {
     result = run_command(command)
     ungrouped: Numbered = if allowed.is_empty() { Map() } else { saved_cases(plan) }
-    expect run_command("{command} --group-by '{name}'") == result
+    before = read_file("out/suite.csv")
+    grouped = run_command("{command} --group-by '{name}'")
+    copied = if read_file("out/suite.csv") == before { "" } else { copy_line(1) }
+    stderr = result.stderr.replace("The suite has", copied + "The suite has")
+    expect grouped == CommandResult { ..result, stderr }
     if allowed.is_empty() { return }
 
     var kept = copy ungrouped

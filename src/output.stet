@@ -1,8 +1,11 @@
 // Prints a suite's two tables, or saves them for a spreadsheet.
+import file_changes { Snapshot }
+import file_details
 import io
 import system
 import unicode
 import ./cells
+import ./copies
 import ./report { Table }
 import ./suite { Suite }
 
@@ -33,11 +36,28 @@ pub fn save(suite: Suite, folder: Path, take held: io.Lock?) {
   io.make_folders(folder)
   _lock = held else io.lock("{folder}/")
 
+  copies.refuse_links(folder)
+
+  // This isn't what --keep read, since a tester may have saved the file during the search.
+  earlier = snapshot("{folder}/suite.csv")
+  if earlier.bytes is some(contents) and contents != cases.bytes {
+    io.print_error("The earlier suite is in {copies.add(folder, contents)}.")
+  }
+
   // An earlier run's table would send testers to the wrong cases, so a notice takes its place
   // first. If this run is cut short, the table is then missing, and never wrong.
   io.save("{folder}/pairs.csv", as_csv([["This table wasn't saved. Run the command again."]]))
-  io.save("{folder}/suite.csv", cases)
+  earlier.replace_if_unchanged("{folder}/suite.csv", cases)
   io.save("{folder}/pairs.csv", pairs)
+}
+
+// Unlike file_changes.snapshot, this doesn't wait forever on a named pipe.
+fn snapshot(path: Path) -> Snapshot {
+  file = file_details.open_regular_file(path) catch io.Error { reason: :missing, .. } {
+    return Snapshot { bytes: none }
+  }
+
+  Snapshot { bytes: file.read_all() }
 }
 
 fn as_csv(rows: Table) -> Text {

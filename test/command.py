@@ -61,6 +61,8 @@ class CommandTest(unittest.TestCase):
 
     def shrink(self, plan):
         """Checks every rule of NOTES.md, and returns the sizes of the old suite and the new."""
+        suite = pathlib.Path("out/suite.csv")
+        held = suite.read_bytes() if suite.exists() else None
         run = save(plan)
         self.assertEqual((run.returncode, run.stdout), (0, ""), run.stderr)
 
@@ -68,7 +70,8 @@ class CommandTest(unittest.TestCase):
         rows = read_rows("out/suite.csv")
         cases = [dict(zip(settings, row[1:], strict=True)) for row in rows]
         self.assertEqual([int(row[0]) for row in rows], list(range(1, len(rows) + 1)))
-        self.assertEqual(run.stderr, f"The suite has {len(cases):,} cases. The old one had {len(old):,}.\n")
+        copied = "" if held in [None, suite.read_bytes()] else "The earlier suite is in earlier-1.csv.\n"
+        self.assertEqual(run.stderr, f"{copied}The suite has {len(cases):,} cases. The old one had {len(old):,}.\n")
 
         self.assertEqual(cases[: len(plan["required"])], plan["required"])
         self.assertLessEqual(len(cases), len(old))
@@ -144,7 +147,7 @@ class CommandTest(unittest.TestCase):
 
                 before = details()
                 self.shrink(random_plan([3, 3], 0))
-                self.assertEqual(details(), before)
+                self.assertEqual(details(), before | {"earlier-1.csv": (out / "suite.csv").stat().st_mode})
 
     def test_a_copy_has_the_suites_bytes_and_permissions_and_an_unused_name(self):
         out = pathlib.Path("out")
@@ -175,6 +178,20 @@ class CommandTest(unittest.TestCase):
                 before = {path: path.read_bytes() for path in out.iterdir()}
                 self.assertEqual(save(random_plan([3, 3], 0)).returncode, 2)
                 self.assertEqual({path: path.read_bytes() for path in out.iterdir()}, before)
+
+    def test_the_new_copy_is_not_overwritten_through_a_link(self):
+        save(random_plan([2, 2], 0))
+        held = pathlib.Path("out/suite.csv").read_bytes()
+        os.remove("out/pairs.csv")
+        os.symlink("earlier-1.csv", "out/pairs.csv")
+        self.assertEqual(save(random_plan([3, 3], 0)).returncode, 2)
+        self.assertEqual(pathlib.Path("out/earlier-1.csv").read_bytes(), held)
+
+    def test_a_suite_that_is_a_pipe_is_refused(self):
+        os.mkdir("out")
+        os.mkfifo("out/suite.csv")
+        self.assertEqual(save(random_plan([2, 2], 0)).returncode, 2)
+        self.assertEqual(os.listdir("out"), ["suite.csv"])
 
     def test_a_large_plan_loses_a_quarter_of_its_cases(self):
         old_size, size = self.shrink(random_plan([10] * 30, 100))

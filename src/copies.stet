@@ -1,0 +1,42 @@
+// Keeps what a suite.csv held before it was replaced, as earlier-1.csv, earlier-2.csv and so on.
+// The caller has to hold the folder's lock.
+import file_details
+import io
+
+pub data LinkToCopy { name: Text }
+
+// Saves these bytes under the first unused name, with suite.csv's permissions. Returns that name.
+pub fn add(folder: Path, contents: [u8]) -> Text {
+  var number = 1
+  while io.exists("{folder}/{name_for(number)}") { number += 1 }
+
+  // io.copy_file would narrow the permissions by the umask. The copy gets its name once it's whole,
+  // so a run that's cut short can only leave a draft.
+  draft: Path = "{folder}/.earlier.draft"
+  io.remove(draft)
+  io.stage("{folder}/suite.csv", contents, at: draft)
+  io.rename_new(draft, "{folder}/{name_for(number)}")
+
+  refuse_links(folder)  // A link that led nowhere may now lead to this copy.
+  name_for(number)
+}
+
+fn name_for(number: Int) -> Text { "earlier-{number}.csv" }
+
+fn is_copy(name: Str) -> Bool {
+  number = name.trim_prefix("earlier-").trim_suffix(".csv").to_int() else return false
+  name == name_for(number)
+}
+
+// A save follows a link, so it would overwrite a copy that someone has linked a table to.
+pub fn refuse_links(folder: Path) {
+  refuse_link(folder, "{folder}/suite.csv")
+  refuse_link(folder, "{folder}/pairs.csv")
+}
+
+fn refuse_link(folder: Path, table: Path) {
+  if file_details.metadata(table, follow: false)?.kind != :link { return }
+  for name in io.list_names(folder) {
+    if is_copy(name) and io.is_same_file(table, "{folder}/{name}") { fail LinkToCopy { name } }
+  }
+}
