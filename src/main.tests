@@ -983,6 +983,68 @@ test "if the copy can't be made, neither table changes" with scenarios {
   })
 }
 
+test "a browser that's forbidden on every system is reported" with scenarios {
+  plan = """
+    \{
+      "settings": \{"browser": ["Chrome", "Safari"], "system": ["Windows", "macOS"]},
+      "forbidden": [
+        \{"browser": "Safari", "system": "Windows"},
+        \{"browser": "Safari", "system": "macOS"}
+      ]
+    }
+    """
+
+  stdout = """
+    case  browser  system
+    1     Chrome   Windows
+    2     Chrome   macOS
+
+    setting 1  value 1  setting 2  value 2  tested in
+    browser    Chrome   system     Windows  case 1
+    browser    Chrome   system     macOS    case 2
+    browser    Safari   system     Windows  none: forbidden
+    browser    Safari   system     macOS    none: forbidden
+
+    """
+
+  stderr = """
+    No case can have "Safari" for "browser".
+    The suite has 2 cases. The old one had 2.
+
+    """
+
+  with_plan(plan, () => {
+    expect group_by("system") == CommandResult { stdout, stderr }
+  })
+}
+
+test "a value that's only ruled out by way of another is reported too" with scenarios {
+  plan = """
+    \{
+      "settings": \{
+        "account": ["guest", "member"],
+        "payment": ["UPI", "card"],
+        "system": ["Android"]
+      },
+      "forbidden": [
+        \{"account": "guest", "payment": "card"},
+        \{"account": "member", "system": "Android"}
+      ]
+    }
+    """
+
+  stderr = """
+    No case can have "member" for "account".
+    No case can have "card" for "payment".
+    The suite has 1 case. The old one had 1.
+
+    """
+
+  with_plan(plan, () => {
+    expect run_command("plan.json --out out") == CommandResult { stderr }
+  })
+}
+
 // The rest compares the whole command with a list of every case. It knows settings and values only
 // by name, as the client and the testers do, and shares no code with the program.
 type Names = Map<Text, Text>
