@@ -625,7 +625,12 @@ test "a value that no case has is passed over" with scenarios {
 
     """
 
-  stderr = "The suite has 3 cases. The old one had 3.\n"
+  stderr = """
+    No case can have "Ubuntu" for "operating system".
+    The suite has 3 cases. The old one had 3.
+
+    """
+
   with_plan(plan, () => {
     expect group_by("operating system") == CommandResult { stdout, stderr }
   })
@@ -1045,6 +1050,13 @@ test "a value that's only ruled out by way of another is reported too" with scen
   })
 }
 
+test "a line break in a value that no case can have is escaped" with scenarios {
+  plan = `{"settings": {"a\t": ["x", "z\nKept"], "b": ["y"]}, "forbidden": [{"a\t": "z\nKept"}]}`
+  with_plan(plan, () => {
+    expect run_command("plan.json").stderr.lines()[0] == `No case can have "z\x0aKept" for "a\x09".`
+  })
+}
+
 // The rest compares the whole command with a list of every case. It knows settings and values only
 // by name, as the client and the testers do, and shares no code with the program.
 type Names = Map<Text, Text>
@@ -1129,6 +1141,18 @@ fn expected_pair_table(plan: ClientPlan, allowed: [Names], cases: Numbered) -> L
   rows
 }
 
+fn expected_warnings(plan: ClientPlan, cases: [Names]) -> Text {
+  var lines = ""
+  for name, values in plan.settings {
+    for value in values {
+      if cases.any(case => case[name] == value) { continue }
+      lines.add("No case can have \"{value}\" for \"{name}\".\n")
+    }
+  }
+
+  lines
+}
+
 fn saved_rows(name: Str) -> List<List<Text>> {
   csv.rows(read_file("out/{name}") else panic("it wasn't saved"), ',')
 }
@@ -1177,6 +1201,11 @@ test "the saved tables keep every rule of the client's file" (seed: Int) with sc
     expect numbered.keys() == List.filled_by(cases.size, at => at + 1)
     expect cases.all(case => allowed.has(case))
     expect saved_rows("pairs.csv") == expected_pair_table(plan, allowed, numbered)
+
+    // A value is reported just if no allowed case has it, and just if the suite doesn't.
+    warnings = result.stderr.cut_text("The suite has").0
+    expect warnings == expected_warnings(plan, allowed)
+    expect warnings == expected_warnings(plan, cases)
 
     var required = List<Names>()
     for case in plan.required { required.push_unique(case) }
@@ -1268,8 +1297,9 @@ test "--keep gives what the ticket's four steps do" (seed: Int) with scenarios {
     expect cases.all((_, case) => allowed.has(case))
     expect saved_rows("pairs.csv") == expected_pair_table(plan, allowed, cases)
     check_steps(plan, allowed, earlier, cases, has_new: columns.size < plan.settings.size)
+    warnings = expected_warnings(plan, allowed)
     changes = expected_changes(plan, allowed, earlier, cases).join("\n")
-    expect result.stderr.starts_with("{changes}\nThe suite has {cases.size} case")
+    expect result.stderr.starts_with("{warnings}{changes}\nThe suite has {cases.size} case")
     check_keeping_changes_nothing()
   })
 }
