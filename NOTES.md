@@ -1,17 +1,9 @@
 # Notes
 
 ## Open questions
-The ticket for `--group-by` doesn't mention `--keep`. Each question about using both has the answer
-that the program gives today.
-
-- **Are kept cases numbered 1, 2, 3 down the page?** No. That would give a number in FILE to a
-  different case, against rule 8. They're grouped under their own numbers, so a group may not be one
-  run such as "cases 1 to 6".
-- **How are added cases numbered?** Down the page, on from the highest number in FILE. So an added
-  case may get another number than it would without `--group-by`.
-- **Does rule 9 stop a kept suite from being grouped in another way?** No, it's read as being about
-  runs with the same `--group-by`, or none. If the option is added, changed or left out, the suite's
-  rows change places, and nothing else changes in either table.
+- **Should a run fail if it can't say that no case can have a value?** Today it does: if standard
+  error is closed or full, the exit code is 2, and nothing is saved. The ticket says that these lines
+  leave the exit code as it is, but a run that succeeded without them would break rule 14.
 
 ## Rules that must always hold
 1. Every pair that the old suite tested is still tested.
@@ -25,13 +17,15 @@ that the program gives today.
    that's so, and the reason that's given is true.
 8. With `--keep FILE`, a number in FILE never goes to a different case. It's either reported as
    retired, for a true reason, or has the same value as before for each setting that FILE has.
-9. With an unchanged plan, keeping a saved suite gives the same two tables.
+9. With an unchanged plan, keeping a saved suite gives the same two tables. If `--group-by` is
+   added, changed or left out, the suite's rows change places, and nothing else changes.
 10. With `--group-by SETTING`, all the cases that have one value of SETTING are listed together.
 11. Grouping costs no extra case: the suite has exactly the cases that the same command gives
     without `--group-by`.
 12. A saved cell is exactly its name or value, with at most one `'` added, at its front.
 13. What a replaced suite.csv held is still in that folder, even if the run is cut short, and no
     copy is ever overwritten.
+14. In a run that succeeds, each value is either in some case or reported as in none, never both.
 
 ## Other rules
 - A pair isn't allowed if every case that has it would be forbidden, even if no rule names it.
@@ -51,7 +45,8 @@ that the program gives today.
 - Without `--keep` or `--group-by`, required cases come first, in the plan's order.
 - A required case that's listed twice appears once, and takes at most one earlier case.
 - The pair table has every pair, in the plan's order. One that can't be tested says why.
-- The sizes of the old and new suites go to standard error.
+- The sizes of the old and new suites go to standard error. A control character in a name is escaped
+  there, as in `\x0a`, unless it's a tab.
 - `--out` makes its folder, and replaces what's in both files, which keep their permissions. If a
   run fails or is cut short while it saves, pairs.csv may have just a line that says to run again.
 - If suite.csv is edited between being copied and being replaced, it stays as it was edited, and the
@@ -88,8 +83,8 @@ With `--keep FILE`:
 - Added cases are numbered on from the highest in FILE, even if that's retired: first the required,
   in the plan's order, then the rest, sorted by the plan's order of values, first setting first.
   Both tables list the numbers in rising order. For `--group-by`, see below.
-- Standard error gives dropped columns, then retired cases by number, each with the first reason
-  that applies, then the sizes. A control character in a name is escaped there, as in `\x0a`.
+- After any values that no case can have, standard error gives dropped columns, then retired cases
+  by number, each with the first reason that applies, then the sizes.
 - If several of a case's values aren't in the plan, the first in its order of settings is named.
 - With `--out`, the retired cases are reported before anything is saved, so that a save that's cut
   short can't hide them. If that report can't be written, the exit code is 2, and nothing is saved.

@@ -40,6 +40,11 @@ A plan is a JSON file, whose names and values are all strings:
 `forbidden` and `required` are optional. A forbidden combination names one or more settings, and
 rules out each case that has all of those values. A required case names every setting.
 
+If the rules leave a value in no allowed case, the suite is made without it. Standard error then
+begins with a line for each such value, in the plan's order:
+
+    No case can have "Safari" for "browser".
+
 The same plan and options always give the same suite, which isn't always the smallest possible. To
 look for a smaller one, raise `--effort` from its 100000 moves for each attempt on a case, or try
 another `--seed`.

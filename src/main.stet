@@ -147,13 +147,14 @@ fn run(options: Options) {
 
   if group_by is some(setting) { suite.group_by(setting) }
 
+  notes = report.warnings(suite) + changes
   if options.out is some(folder) {
     // This comes first, since once the kept file is replaced, no later run could report on it.
-    output.print_changes(changes)
+    output.print_notes(notes)
     output.save(suite, folder.path(), lock)
   } else {
     output.print(suite)
-    output.print_changes(changes)
+    output.print_notes(notes)
   }
 
   io.print_error(report.summary(suite))

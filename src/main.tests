@@ -1051,9 +1051,9 @@ test "a value that's only ruled out by way of another is reported too" with scen
 }
 
 test "a line break in a value that no case can have is escaped" with scenarios {
-  plan = `{"settings": {"a\t": ["x", "z\nKept"], "b": ["y"]}, "forbidden": [{"a\t": "z\nKept"}]}`
+  plan = `{"settings": {"a\r": ["x", "z\nKept"], "b": ["y"]}, "forbidden": [{"a\r": "z\nKept"}]}`
   with_plan(plan, () => {
-    expect run_command("plan.json").stderr.lines()[0] == `No case can have "z\x0aKept" for "a\x09".`
+    expect run_command("plan.json").stderr.lines()[0] == `No case can have "z\x0aKept" for "a\x0d".`
   })
 }
 

@@ -14,8 +14,8 @@ pub fn print(suite: Suite) {
   io.write_stdout(tables.map(rows => unicode.format_table(rows, [])).join("\n"))
 }
 
-// Unlike io.print_error, this fails if a line is lost, so that no case is retired in silence.
-pub fn print_changes(lines: [Text]) {
+// Unlike io.print_error, this fails if a line is lost, so no case or value is left out in silence.
+pub fn print_notes(lines: [Text]) {
   for line in lines {
     // A name may have a line break, which mustn't pass for the start of another line.
     if Stderr.write("{system.unquoted_line(line)}\n") is :failed(reason) {

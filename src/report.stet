@@ -2,8 +2,8 @@
 import ./case_number { CaseNumber }
 import ./ledger { Ledger }
 import ./pair_index { cases_by_pair }
-import ./plan { Choice, Plan }
-import ./rules { cannot_be_tested }
+import ./plan { Case, Choice, Plan }
+import ./rules { cannot_be_tested, is_allowed }
 import ./suite { Suite }
 import ./tables {
   case_list, pair_row, pair_rows, reason, rows_of_setting, rows_of_two, rows_of_value, shows_case,
@@ -103,6 +103,41 @@ fn why_untested(plan: Plan, one: Choice, other: Choice) -> Text {
 
   is_named = plan.forbidden.any(combination => combination.all(choice => [one, other].has(choice)))
   if is_named { "none: forbidden" } else { "none: every case with it is forbidden" }
+}
+
+// A line for each value that the suite doesn't test.
+pub fn warnings(suite: Suite) -> List<Text> {
+  proved require suite.plan.settings.size >= 2
+
+  var lines = List<Text>()
+  for at, setting in suite.plan.settings {
+    for value in untested_values(suite, at) {
+      lines.push("No case can have \"{setting.values[value]}\" for \"{setting.name}\".")
+    }
+  }
+
+  lines
+}
+
+fn untested_values(suite: Suite, setting: Size) -> List<Size> {
+  proved require suite.plan.settings.size >= 2
+  require setting < suite.plan.settings.size
+  claim every value in 0..suite.plan.settings[setting].values.size {
+    result.has(value) == not any case in suite.cases { case[setting] == value }
+  }
+
+  // Nobody is told that a value can't be tested if some allowed case has it.
+  claim every case: Case {
+    if is_allowed(suite.plan, case) { not result.has(case[setting]) }
+  }
+
+  tested = Set.of(suite.cases.map(case => case[setting]))
+  var untested = List<Size>()
+  for value in 0..suite.plan.settings[setting].values.size {
+    if not tested.has(value) { untested.push(value) }
+  }
+
+  untested
 }
 
 // The lines that tell the testers what has become of their columns and cases.
