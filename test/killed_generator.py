@@ -47,5 +47,13 @@ class KilledGeneratorTest(unittest.TestCase):
     def test_a_killed_generator_is_reported(self):
         self.check_fails_cleanly(signal.SIGKILL, "--out", "out")
 
+    def test_however_it_dies_no_suite_is_printed_or_replaced(self):
+        os.mkdir("saved")
+        pathlib.Path("saved/suite.csv").write_text("case,s0\n1,on\n")
+        for signal_number in [signal.SIGKILL, signal.SIGSEGV, signal.SIGABRT]:
+            for options in [[], ["--out", "saved"], ["--keep", "saved/suite.csv", "--out", "saved"]]:
+                with self.subTest(signal=signal_number.name, options=options):
+                    self.check_fails_cleanly(signal_number, *options)
+
 
 unittest.main()
