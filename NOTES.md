@@ -32,6 +32,8 @@
 - A plan is refused if a required case is forbidden, or leaves a setting open.
 - An "obvious duplicate" is a case that's the same as an earlier one in every setting.
 - If the old generator misses an allowed pair, the run fails with exit code 3, even with `--keep`.
+- If the old generator's process dies before it answers, the run fails with exit code 3. Stet's
+  runtime logs the crash, with a stack trace, above the line "the old generator failed".
 - A run has no time limit, and shows no progress. A plan takes minutes if its rules are very
   tangled, as with 150 rules over 40 on/off settings, or if 100 settings each depend on the next.
   With a chain of 300, the old generator runs out of stack, and the run fails with exit code 3.
