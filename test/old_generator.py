@@ -21,6 +21,25 @@ def allowed_cases(settings, forbidden):
     return [case for case in cases if not any(rule.items() <= case.items() for rule in forbidden)]
 
 
+def greedy_cases(settings, allowed):
+    """The generator's cases, in its order, worked out with no solver."""
+    cases = []
+    for one, other in itertools.combinations(settings, 2):
+        for x, y in itertools.product(settings[one], settings[other]):
+            case, covered = {one: x, other: y}, pairs_in(cases)
+            ways = [way for way in allowed if case.items() <= way.items()]
+            if not ways or frozenset(case.items()) in covered:
+                continue
+
+            for name in [name for name in settings if name not in case]:
+                values = [value for value in settings[name] if any(way[name] == value for way in ways)]
+                case[name] = min(values, key=lambda value: len(pairs_in([case | {name: value}]) & covered))
+                ways = [way for way in ways if way[name] == case[name]]
+            cases.append(case)
+
+    return cases
+
+
 class OldGeneratorTest(unittest.TestCase):
     def test_covers_exactly_the_allowed_pairs(self):
         rng = random.Random(1)
@@ -38,6 +57,20 @@ class OldGeneratorTest(unittest.TestCase):
                 self.assertEqual(pairs_in(suite), pairs_in(allowed))
                 self.assertEqual(suite[: len(required)], required)
                 self.assertTrue(all(case in allowed and suite.count(case) == 1 for case in suite))
+
+    def test_tables_of_rules_give_the_same_cases_as_with_no_solver(self):
+        rng = random.Random(1)
+        for _ in range(500):
+            settings = {name: range(rng.randint(1, 4)) for name in "abcde"}
+            forbidden = []
+            for _ in range(rng.randint(0, 6)):
+                names, share = rng.sample(list(settings), rng.randint(1, 4)), rng.random() * 0.6
+                rows = itertools.product(*(settings[name] for name in names))
+                forbidden += [dict(zip(names, row)) for row in rows if rng.random() < share]
+
+            with self.subTest(settings=settings, forbidden=forbidden):
+                expected = greedy_cases(settings, allowed_cases(settings, forbidden))
+                self.assertEqual(old_pairwise.generate_cases(settings, forbidden), expected)
 
     def test_the_cleanup_drops_only_exact_repeats(self):
         first, second = {"a": 1, "b": 1}, {"a": 1, "b": 2}

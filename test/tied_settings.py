@@ -10,7 +10,7 @@ import unittest
 # Each run takes a few seconds. This leaves room for a slow or busy machine.
 TIME_LIMIT = 60
 
-SIZES = {"country": 195, "currency": 150, "browser": 5, "account": 4}
+SIZES = {"country": 195, "currency": 150, "language": 100, "region": 10, "browser": 5, "account": 4}
 
 
 def tied_plan(names, ties):
@@ -36,6 +36,20 @@ class TiedSettingsTest(unittest.TestCase):
     def test_countries_and_currencies(self):
         plan = tied_plan(["country", "currency", "browser", "account"], [("country", "currency")])
         self.assertIn("The suite has 975 cases. The old one had 975.", run(plan))
+
+    def test_ties_in_any_order_or_number_made_afresh_and_kept(self):
+        tie = ("country", "currency")
+        for names, ties in [
+            (["account", "browser", "currency", "country"], [tie]),
+            (["browser", "currency", "language", "country"], [tie, ("country", "language")]),
+            (["region", "country", "currency", "browser"], [tie, ("currency", "region")]),
+            (["country", "region", "currency", "browser"], [tie, ("region", "browser")]),
+        ]:
+            with self.subTest(names=names, ties=ties):
+                plan = tied_plan(names, ties)
+                run(plan)
+                plan["settings"]["theme"] = ["light", "dark"]
+                self.assertIn("added 0, retired 0.", run(plan, "--keep", "out/suite.csv"))
 
 
 unittest.main()
