@@ -3,28 +3,38 @@
 //
 // In the worst case that means trying every case. This takes the same shortcuts as the generator's
 // own solver, so that it keeps up on any plan that the generator can work out.
-import ./plan { Case, Choice, Combination, Plan }
-import ./rules { avoids, cannot_be_tested, is_allowed, is_whole, makes_all, makes_choice }
+import ./plan { Case, Choice, Plan }
+import ./rule_tables { RuleTable, RuleTables, TableId, are_in, avoids_all, extends }
+import ./rules { avoids, cannot_be_tested, is_allowed, is_whole, makes_all }
 
-// Whatever value each setting gets, the case has one of these combinations.
-spec fn is_dead_end(plan: Plan, forbidden: [Combination]) -> Bool {
+// Whatever value each setting gets, the case has a combination from one of these tables.
+spec fn is_dead_end(plan: Plan, tables: [RuleTable], ids: [TableId]) -> Bool {
   every case: Case {
-    if is_whole(plan, case) { not avoids(case, forbidden) }
+    if is_whole(plan, case) { not avoids_all(case, tables, ids) }
   }
 }
 
 pub type DeadEnds {
   pub readonly plan: Plan,
-  answers: Map<List<Combination>, Bool>,  // For each group so far, whether it's a dead end.
+  tables: RuleTables,
+  forbidden: List<TableId>,           // The tables of the plan's own combinations.
+  answers: Map<List<TableId>, Bool>,  // For each group so far, whether it's a dead end.
 }
+  claim are_in(@tables.all, @forbidden)
+  claim every case: Case {
+    if avoids(case, @plan.forbidden) { avoids_all(case, @tables.all, @forbidden) }
+  }
+
   claim every group, answer in @answers {
-    if answer { is_dead_end(@plan, group) }
+    are_in(@tables.all, group) and if answer { is_dead_end(@plan, @tables.all, group) }
   }
 
 pub fn DeadEnds.new(plan: Plan) -> DeadEnds {
   claim result.plan == plan
 
-  DeadEnds { plan, answers: Map() }
+  var tables = RuleTables.new()
+  forbidden = tables.add(plan.forbidden)
+  DeadEnds { plan, tables, forbidden, answers: Map() }
 }
 
 // Whether every case that has both values is forbidden. Only a yes is proved to be right.
@@ -32,7 +42,9 @@ pub fn DeadEnds.rules_out(edit self, one: Choice, other: Choice) -> Bool {
   claim @plan == old @plan
   claim if result { cannot_be_tested(@plan, one, other) }
 
-  @check(after_choosing(after_choosing(@plan.forbidden, one), other))
+  after_one = @tables.after_choosing(@forbidden, one)
+  after_both = @tables.after_choosing(after_one, other)
+  @check(after_both)
 }
 
 // Returns an allowed case that makes all of these choices. Only a none is proved to be right.
@@ -44,13 +56,15 @@ pub fn DeadEnds.complete(edit self, choices: [Choice]) -> Case? {
     }
   }
 
-  var left = @plan.forbidden
+  var left = @forbidden
   for choice in choices {
     invariant every case: Case {
-      if makes_all(case, choices) and avoids(case, @plan.forbidden) { avoids(case, left) }
+      if makes_all(case, choices) and avoids(case, @plan.forbidden) {
+        avoids_all(case, @tables.all, left)
+      }
     }
 
-    left = after_choosing(left, choice)
+    left = @tables.after_choosing(left, choice)
   }
 
   if @check(left) { return none }
@@ -61,7 +75,7 @@ pub fn DeadEnds.complete(edit self, choices: [Choice]) -> Case? {
       case.push(made.value)
     } else {
       choice = @way_through(left, setting)
-      left = after_choosing(left, choice)
+      left = @tables.after_choosing(left, choice)
       case.push(choice.value)
     }
   }
@@ -70,111 +84,105 @@ pub fn DeadEnds.complete(edit self, choices: [Choice]) -> Case? {
 }
 
 // The setting's first value that doesn't turn these combinations into a dead end.
-fn DeadEnds.way_through(edit self, forbidden: [Combination], setting: Size) -> Choice {
-  claim @plan == old @plan
+fn DeadEnds.way_through(edit self, forbidden: [TableId], setting: Size) -> Choice {
+  proved require are_in(@tables.all, forbidden)
+  claim @plan == old @plan and extends(@tables.all, old @tables.all)
 
   for value in 0..@plan.settings[setting].values.size {
     choice = Choice { setting, value }
-    if not @check(after_choosing(forbidden, choice)) { return choice }
+    left = @tables.after_choosing(forbidden, choice)
+    if not @check(left) { return choice }
   }
 
   panic("they weren't a dead end before this setting was chosen")
 }
 
-fn DeadEnds.check(edit self, forbidden: [Combination]) -> Bool {
-  claim @plan == old @plan
-  claim if result { is_dead_end(@plan, forbidden) }
+fn DeadEnds.check(edit self, forbidden: [TableId]) -> Bool {
+  proved require are_in(@tables.all, forbidden)
+  claim @plan == old @plan and extends(@tables.all, old @tables.all)
+  claim if result { is_dead_end(@plan, @tables.all, forbidden) }
 
-  if forbidden.any(combination => combination.is_empty()) { return true }
-  for group in independent_groups(@plan, hard_ones(@plan, forbidden)) {
+  if forbidden.any(id => @tables.all[id].combinations[0].is_empty()) { return true }
+
+  groups = independent_groups(@plan, @tables.all, hard_ones(@plan, @tables.all, forbidden))
+  for group in groups {
     if @check_group(group) { return true }
   }
 
   false
 }
 
-fn DeadEnds.check_group(edit self, group: List<Combination>) -> Bool {
-  claim @plan == old @plan
-  claim if result { is_dead_end(@plan, group) }
+fn DeadEnds.check_group(edit self, group: List<TableId>) -> Bool {
+  proved require are_in(@tables.all, group)
+  claim @plan == old @plan and extends(@tables.all, old @tables.all)
+  claim if result { is_dead_end(@plan, @tables.all, group) }
 
   if @answers.get(group) is some(known) { return known }
 
-  answer = @check_each_value(group, tightest_setting(@plan, group))
+  answer = @check_each_value(group, tightest_setting(@plan, @tables.all, group))
   @answers[group] = answer
   answer
 }
 
-fn DeadEnds.check_each_value(edit self, group: [Combination], setting: Size) -> Bool {
-  claim @plan == old @plan
-  claim if result { is_dead_end(@plan, group) }
+fn DeadEnds.check_each_value(edit self, group: [TableId], setting: Size) -> Bool {
+  proved require are_in(@tables.all, group)
+  claim @plan == old @plan and extends(@tables.all, old @tables.all)
+  claim if result { is_dead_end(@plan, @tables.all, group) }
 
   for value in 0..@plan.settings[setting].values.size {
     invariant every case: Case {
-      if is_whole(@plan, case) and case[setting] < value { not avoids(case, group) }
+      if is_whole(@plan, case) and case[setting] < value {
+        not avoids_all(case, @tables.all, group)
+      }
     }
 
-    if not @check(after_choosing(group, Choice { setting, value })) { return false }
+    left = @tables.after_choosing(group, Choice { setting, value })
+    if not @check(left) { return false }
   }
 
   true
 }
 
-// What's left of the combinations that a case could still have, once it makes this choice.
-// An empty one is a combination that it has.
-fn after_choosing(forbidden: [Combination], choice: Choice) -> List<Combination> {
-  claim every case: Case {
-    if makes_choice(case, choice) and avoids(case, forbidden) { avoids(case, result) }
-  }
+// Leaves out the tables that are easy to avoid. The rest are sorted, so that a group is recognized
+// however it was reached.
+fn hard_ones(plan: Plan, tables: [RuleTable], forbidden: [TableId]) -> List<TableId> {
+  claim every id in result { forbidden.has(id) }
 
-  var left = List<Combination>()
-  for combination in forbidden {
-    if combination.all(each => each == choice or each.setting != choice.setting) {
-      left.push(combination.filter(each => each != choice))
-    }
-  }
-
-  left
+  tight = tight_settings(plan, tables, forbidden)
+  forbidden.filter(id => tables[id].settings.all(setting => tight[setting])).sorted()
 }
 
-// Leaves out the combinations that are easy to avoid. The rest are sorted, so that a group is
-// recognized however it was reached.
-fn hard_ones(plan: Plan, forbidden: [Combination]) -> List<Combination> {
-  claim every combination in result { forbidden.has(combination) }
-
-  tight = tight_settings(plan, forbidden)
-  var hard = forbidden.filter(combination => combination.all(each => tight[each.setting]))
-  hard.sort()
-  hard.dedup()
-  hard
-}
-
-// Splits the combinations into groups that have no setting in common.
-fn independent_groups(plan: Plan, forbidden: [Combination]) -> List<List<Combination>> {
+// Splits the tables into groups that have no setting in common.
+fn independent_groups(
+  plan: Plan,
+  tables: [RuleTable],
+  forbidden: [TableId],
+) -> List<List<TableId>> {
   claim every group in result {
-    every combination in group { forbidden.has(combination) }
+    every id in group { forbidden.has(id) }
   }
 
-  labels = group_labels(plan, forbidden)
-  forbidden.group_by(combination => labels[combination[0].setting]).values()
+  labels = group_labels(plan, tables, forbidden)
+  forbidden.group_by(id => labels[tables[id].settings[0]]).values()
 }
 
 // Whether the combinations name all of each setting's values. If they don't, it can avoid them all.
-fn tight_settings(plan: Plan, forbidden: [Combination]) -> List<Bool> {
+fn tight_settings(plan: Plan, tables: [RuleTable], forbidden: [TableId]) -> List<Bool> {
   var is_named = plan.settings.map(setting => List.filled(setting.values.size, false))
-  for combination in forbidden {
-    for choice in combination { is_named[choice.setting][choice.value] = true }
+  for id in forbidden {
+    for choice in tables[id].choices { is_named[choice.setting][choice.value] = true }
   }
 
   is_named.map(values => not values.has(false))
 }
 
 // Two settings get the same label if a chain of combinations links them.
-fn group_labels(plan: Plan, forbidden: [Combination]) -> List<Int> {
+fn group_labels(plan: Plan, tables: [RuleTable], forbidden: [TableId]) -> List<Int> {
   var labels = List.filled_by(plan.settings.size, setting => setting)
-  for combination in forbidden {
-    kept = labels[combination[0].setting]
-    for choice in combination {
-      merged = labels[choice.setting]
+  for id in forbidden {
+    kept = labels[tables[id].settings[0]]
+    for setting in tables[id].settings {
+      merged = labels[setting]
       if merged == kept { continue }
       for edit label in labels {
         if label == merged { label = kept }
@@ -186,17 +194,16 @@ fn group_labels(plan: Plan, forbidden: [Combination]) -> List<Int> {
 }
 
 // Of the group's settings, the first that has the fewest values which aren't forbidden alone.
-fn tightest_setting(plan: Plan, group: [Combination]) -> Size {
+fn tightest_setting(plan: Plan, tables: [RuleTable], group: [TableId]) -> Size {
   var values_left = Map<Size, Int>()
-  for combination in group {
-    for choice in combination {
-      edit left =
-        values_left.get_or_insert(choice.setting, plan.settings[choice.setting].values.size)
-      if combination.size == 1 { left -= 1 }
+  for id in group {
+    for setting in tables[id].settings {
+      edit left = values_left.get_or_insert(setting, plan.settings[setting].values.size)
+      if tables[id].settings.size == 1 { left -= tables[id].combinations.size }
     }
   }
 
   tightest = values_left.entry_list().min_by(entry => (entry.value, entry.key))
-    else panic("a group has a combination, and that has a choice")
+    else panic("a group has a table, and that has a setting")
   tightest.key
 }

@@ -1,4 +1,5 @@
 import random
+import ./plan { Combination }
 import ./samples { every_case, forbid, plan_of }
 
 fn rules_out(plan: Plan, one: (Size, Size), other: (Size, Size)) -> Bool {
