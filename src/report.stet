@@ -2,7 +2,7 @@
 import ./case_number { CaseNumber }
 import ./ledger { Ledger }
 import ./pair_index { cases_by_pair }
-import ./plan { Case, Choice, Plan }
+import ./plan { Case, Choice, Combination, Plan }
 import ./rules { cannot_be_tested, is_allowed }
 import ./suite { Suite }
 import ./tables {
@@ -62,11 +62,18 @@ fn add_pair_rows(edit rows: Table, suite: Suite, first: Size, second: Size) {
   index = cases_by_pair(suite.cases, first, second)
   one = suite.plan.settings[first]
   other = suite.plan.settings[second]
+
+  // Only these can forbid a pair outright. They're narrowed down again for each value, since there
+  // may be one for nearly every pair.
+  of_settings =
+    only_naming(suite.plan.forbidden, each => each.setting == first or each.setting == second)
+
   spec at_start: [[[u8]]] = rows
   for x, x_name in one.values {
     invariant rows
       == at_start + range_list(0, x).flat_map(done => rows_of_value(suite, first, done, second))
 
+    of_value = only_naming(of_settings, each => each.setting == second or each.value == x)
     spec earlier: [[[u8]]] = rows
     for y, y_name in other.values {
       invariant rows
@@ -76,6 +83,7 @@ fn add_pair_rows(edit rows: Table, suite: Suite, first: Size, second: Size) {
         some(positions) => list_cases(suite.numbers, positions)
         none => why_untested(
           suite.plan,
+          of_value,
           Choice { setting: first, value: x },
           Choice { setting: second, value: y },
         )
@@ -96,12 +104,21 @@ fn list_cases(numbers: [CaseNumber], positions: [Size]) -> Text {
   "{word} {positions.map(at => numbers[at].decimal()).join(", ")}"
 }
 
-fn why_untested(plan: Plan, one: Choice, other: Choice) -> Text {
+fn only_naming(forbidden: [Combination], is_wanted: pure fn(Choice) -> Bool) -> List<Combination> {
+  forbidden.filter(combination => combination.all(is_wanted))
+}
+
+fn why_untested(plan: Plan, nearby: [Combination], one: Choice, other: Choice) -> Text {
+  proved require every combination in nearby { plan.forbidden.has(combination) }
+  proved require every combination in plan.forbidden {
+    if every choice in combination { choice == one or choice == other } { nearby.has(combination) }
+  }
+
   // Testers are never told to skip a pair that some allowed case has.
   proved require cannot_be_tested(plan, one, other)
   claim result == reason(plan, one.setting, one.value, other.setting, other.value)
 
-  is_named = plan.forbidden.any(combination => combination.all(choice => [one, other].has(choice)))
+  is_named = nearby.any(combination => combination.all(choice => [one, other].has(choice)))
   if is_named { "none: forbidden" } else { "none: every case with it is forbidden" }
 }
 

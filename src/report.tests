@@ -1,5 +1,4 @@
 import ./old_generator { generate_cases }
-import ./plan { Combination }
 import ./samples { every_case, forbid, plan_of }
 
 fn untested_rows(forbidden: List<Combination>) -> List<Text> {
