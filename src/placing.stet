@@ -7,11 +7,19 @@ import ./plan { Case, Choice, Combination, Plan }
 // For each setting, whether a case has to keep its value.
 pub type Pins = List<Bool>
 
+// A new choice can only complete one of the combinations that have it, so each value of each
+// setting has a tree of those.
+type Trees = List<List<ForbiddenTree>>
+
 pub type Placer {
-  // A new choice can only complete one of the combinations that have it, so each value of each
-  // setting has a tree of those.
-  forbidden_with: List<List<ForbiddenTree>>,
+  forbidden_with: Trees,
+
+  // One pair is tried in many cases in a row, so each setting's last answer is kept.
+  last_asked: List<OpenValues>,
 }
+
+// The values of a setting that go with some choices. Few do, if it's tied to one of them.
+type OpenValues { made: List<Choice> = [], values: List<Size> = [] }
 
 pub fn Placer.new(plan: Plan) -> Placer {
   var forbidden_with = plan.settings.map(setting => setting.values.map(_ => ForbiddenTree.new()))
@@ -22,13 +30,13 @@ pub fn Placer.new(plan: Plan) -> Placer {
     }
   }
 
-  Placer { forbidden_with }
+  Placer { forbidden_with, last_asked: plan.settings.map(_ => OpenValues {}) }
 }
 
 // Returns an allowed case with the pair in it. Where the rules need other settings to follow, as
 // when a browser runs on only one system, they're changed too, unless they're pinned.
 // None means that no way was found.
-pub fn Placer.with_pair(self, allowed: Case, pins: Pins, pair: Pair, edit rng: Rng) -> Case? {
+pub fn Placer.with_pair(edit self, allowed: Case, pins: Pins, pair: Pair, edit rng: Rng) -> Case? {
   for choice in [pair.first, pair.second] {
     if pins[choice.setting] and allowed[choice.setting] != choice.value { return none }
   }
@@ -37,8 +45,9 @@ pub fn Placer.with_pair(self, allowed: Case, pins: Pins, pair: Pair, edit rng: R
   for choice in made { case[choice.setting] = choice.value }
 
   // Each setting is chosen at most once, so this ends.
-  while @find_forbidden(case, made) is some(combination) {
-    choice = try rng.choice(@ways_out(combination, made, case, pins))
+  while find_forbidden(@forbidden_with, case, made) is some(combination) {
+    ways = ways_out(@forbidden_with, edit @last_asked, combination, made, case, pins)
+    choice = try rng.choice(ways)
     case[choice.setting] = choice.value
     made.push(choice)
   }
@@ -46,9 +55,9 @@ pub fn Placer.with_pair(self, allowed: Case, pins: Pins, pair: Pair, edit rng: R
   case
 }
 
-fn Placer.find_forbidden(self, case: [Size], made: [Choice]) -> [Choice]? {
+fn find_forbidden(forbidden_with: Trees, case: [Size], made: [Choice]) -> [Choice]? {
   for choice in made {
-    tree = @forbidden_with[choice.setting][choice.value]
+    tree = forbidden_with[choice.setting][choice.value]
     if tree.find(setting => case[setting]) is some(found) { return found }
   }
 
@@ -56,8 +65,9 @@ fn Placer.find_forbidden(self, case: [Size], made: [Choice]) -> [Choice]? {
 }
 
 // The choices that would break up the combination, and that go with those made or pinned.
-fn Placer.ways_out(
-  self,
+fn ways_out(
+  forbidden_with: Trees,
+  edit last_asked: [OpenValues],
   combination: [Choice],
   made: [Choice],
   case: [Size],
@@ -66,21 +76,44 @@ fn Placer.ways_out(
   var ways = List<Choice>()
   for held in combination {
     if pins[held.setting] or made.has(held) { continue }
-    for value in 0..@forbidden_with[held.setting].size {
-      choice = Choice { setting: held.setting, value }
-      if choice != held and not @clashes(choice, made, case, pins) { ways.push(choice) }
+
+    trees = forbidden_with[held.setting]
+    edit open = last_asked[held.setting]
+    if open.made != made { open = OpenValues.find(trees, made) }
+
+    for value in open.values {
+      if value != held.value { ways.push(Choice { setting: held.setting, value }) }
     }
+  }
+
+  if pins.has(true) {
+    ways.retain(choice => not clashes(forbidden_with, choice, made, case, pins))
   }
 
   ways
 }
 
-fn Placer.clashes(self, choice: Choice, made: [Choice], case: [Size], pins: Pins) -> Bool {
-  tree = @forbidden_with[choice.setting][choice.value]
-  found = tree.find(setting => {
-    if pins[setting] { return case[setting] }
-    made.first_where(each => each.setting == setting)?.value
-  })
+fn OpenValues.find(trees: [ForbiddenTree], made: [Choice]) -> OpenValues {
+  var values = List<Size>()
+  for value, tree in trees {
+    if tree.find(setting => value_in(made, setting)) is none { values.push(value) }
+  }
 
-  found is not none
+  OpenValues { made, values }
+}
+
+fn clashes(
+  forbidden_with: Trees,
+  choice: Choice,
+  made: [Choice],
+  case: [Size],
+  pins: Pins,
+) -> Bool {
+  tree = forbidden_with[choice.setting][choice.value]
+  tree.find(setting => if pins[setting] { case[setting] } else { value_in(made, setting) })
+    is not none
+}
+
+fn value_in(made: [Choice], setting: Size) -> Size? {
+  made.first_where(each => each.setting == setting)?.value
 }

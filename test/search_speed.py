@@ -43,11 +43,14 @@ class SearchSpeedTest(unittest.TestCase):
         # Comparing with a plan that has no rules makes this fair to a slow machine.
         cls.with_no_rules = search_seconds_per_case(table_plan([10] * 6, tied=0, most_rows=1))
 
-    def check_rules_cost_little(self, plan):
-        self.assertLess(search_seconds_per_case(plan) / self.with_no_rules, 10)
+    def check_rules_cost_little(self, plan, most_times=10):
+        self.assertLess(search_seconds_per_case(plan) / self.with_no_rules, most_times)
 
     def test_countries_that_each_have_a_currency_or_two(self):
         self.check_rules_cost_little(table_plan([50, 30, 10, 6, 4], tied=1, most_rows=2))
+
+    def test_long_lists_of_countries_and_currencies(self):
+        self.check_rules_cost_little(table_plan([195, 150, 5, 4], tied=1, most_rows=2), most_times=3)
 
     def test_tables_of_any_width(self):
         for value_counts, tied, most_rows in [
