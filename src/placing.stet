@@ -77,9 +77,8 @@ fn ways_out(
   for held in combination {
     if pins[held.setting] or made.has(held) { continue }
 
-    trees = forbidden_with[held.setting]
     edit open = last_asked[held.setting]
-    if open.made != made { open = OpenValues.find(trees, made) }
+    if open.made != made { open.update(forbidden_with[held.setting], made) }
 
     for value in open.values {
       if value != held.value { ways.push(Choice { setting: held.setting, value }) }
@@ -93,13 +92,14 @@ fn ways_out(
   ways
 }
 
-fn OpenValues.find(trees: [ForbiddenTree], made: [Choice]) -> OpenValues {
-  var values = List<Size>()
+// The lists are reused, since under tangled rules the choices change all the time.
+fn OpenValues.update(edit self, trees: [ForbiddenTree], made: [Choice]) {
+  @made.clear()
+  @made.extend(made)
+  @values.clear()
   for value, tree in trees {
-    if tree.find(setting => value_in(made, setting)) is none { values.push(value) }
+    if tree.find(setting => value_in(made, setting)) is none { @values.push(value) }
   }
-
-  OpenValues { made, values }
 }
 
 fn clashes(
