@@ -2,8 +2,8 @@
 
 ## Open questions
 - **Should a run fail if it can't say that no case can have a value?** Today it does: if standard
-  error is closed or full, the exit code is 2, and nothing is saved. The ticket says that these lines
-  leave the exit code as it is, but a run that succeeded without them would break rule 14.
+  error is closed or full, the exit code is 2, and nothing is saved. The ticket says that these
+  lines leave the exit code as it is, but a run that succeeded without them would break rule 14.
 
 ## Rules that must always hold
 1. Every pair that the old suite tested is still tested.
@@ -35,8 +35,8 @@
 - If the old generator's process dies before it answers, the run fails with exit code 3. Stet's
   runtime logs the crash, with a stack trace, above the line "the old generator failed".
 - A run has no time limit, and shows no progress. A plan takes minutes if its rules are very
-  tangled, as with 150 rules over 40 on/off settings, or if 100 settings each depend on the next.
-  With a chain of 300, the old generator runs out of stack, and the run fails with exit code 3.
+  tangled, as with 150 rules over 40 on/off settings. If 300 settings each depend on the next, the
+  old generator runs out of stack, and the run fails with exit code 3.
 - A plan is refused if it has fewer than two settings, a setting with no values, a value or a name
   that's repeated or looks like another, an empty forbidden combination, a name that isn't known, or
   no allowed case.

@@ -54,6 +54,8 @@ another `--seed`.
 | 13 × 3 | 30 | 15 | 0.3 s |
 | 20 × 10 | 262 | 189 | 3 s |
 | 100 × 10, with 200 forbidden combinations | 572 | 305 | 1 min |
+| 195 countries, each tied to one of 150 currencies, with 5 browsers and 4 accounts | 975 | 975 | 1 s |
+| The same, where half of the countries have two currencies | 1,011 | 1,005 | 20 s |
 
 The exit code is 1 for a mistake in the plan or in a kept suite, 2 for a wrong option or a file that
 can't be read or written, and 3 if the old generator fails, breaks the plan's rules or misses an
@@ -149,6 +151,10 @@ src/coverage.stet, src/suite.stet, src/ledger.stet).
   number in FILE goes to another case, even with `--group-by`.
 - A case is retired for a value only if the plan lacks that value. It's retired as forbidden only if
   it's forbidden whatever values the new settings take (src/ledger.stet).
+- The values that are found to be untested are just those that the suite lacks, and no allowed case
+  has one (src/report.stet). Printing a line for each is only tested.
+- The bytes that were read from suite.csv are only replaced with others after the step that copies
+  them has succeeded (src/main.stet). What that step leaves on the disk is only tested.
 - A plan is refused with "every possible case is forbidden" only if that's true.
 - Whenever the search runs, it's given the `--effort` and `--seed` that were asked for.
 
@@ -156,19 +162,23 @@ src/coverage.stet, src/suite.stet, src/ledger.stet).
 - That a valid plan gets a suite, and the program doesn't refuse it or stop at the check.
 - That a plan which allows no case is always refused, and that each mistake gets the right message.
 - That the old generator is handed the plan correctly. "The old suite" above is whatever it returns.
+  That its cases match a plain model's, and that the exit code is 3 if its process dies.
 - Which names count as looking alike.
-- With `--keep`, reading FILE: that it's split into the right rows and cells, that each `'` is taken
-  off, and which files are refused.
+- With `--keep`, reading FILE: that it's split into the right rows and cells, which `'` marks are
+  taken off, and which files are refused.
 - With `--keep`, that an earlier case which the plan allows is only retired as NOTES.md says, and
   that standard error reports each retired case with its reason. Also which earlier case a required
   one takes, the order and numbers of added cases, that each has a pair of its own, and that an
   unchanged plan gives the same tables.
 - With `--group-by`, that a wrong name is refused before the search, and that the search's result
   and standard error are the same as in a run without it.
-- How small the suites are, how fast the search is, what it does with its effort and seed, and that
-  required cases come first without `--keep` or `--group-by`.
-- Printing the tables, and saving them as CSV. The proofs stop at the text of each cell, and a
-  spreadsheet may show a value such as `DEC25` as a date (NOTES.md).
+- How small the suites are, how fast a run is, what the search does with its effort and seed, and
+  that required cases come first without `--keep` or `--group-by`.
+- Printing the tables, and saving them as CSV with at most a `'` before each cell. The proofs stop
+  at the text of each cell, and a spreadsheet may show a value such as `DEC25` as a date (NOTES.md).
+- That a replaced suite's copy has its bytes and permissions, is whole even after a crash, and is
+  never overwritten. That an edit to suite.csv during a run isn't lost, unless it comes in the very
+  instant that the file is replaced.
 - That a saved table belongs to the suite beside it, even after a crash or two runs at once, and
   that both files keep their permissions. That two runs which keep and replace one suite take turns,
   and that a case is reported as retired before it leaves the saved suite.
