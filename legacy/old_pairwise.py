@@ -112,7 +112,7 @@ class _Solver:
         return [self._table(frozenset(alike)) for alike in by_settings.values()]
 
     def after_choosing(self, tables, choice):
-        """Returns what's left of the rules that can still be broken. An empty one has been broken."""
+        """What's left of the rules that can still be broken. An empty one has been broken."""
         setting, _ = choice
         left = {}
         for table in tables:
