@@ -30,6 +30,9 @@ pub fn lock_if_there(folder: Path) -> io.Lock? {
 }
 
 pub fn save(suite: Suite, folder: Path, take held: io.Lock?) {
+  // A plain save of suite.csv would get around the claim that it's copied first.
+  claim before io.save(path, _, _) { path == pairs_path(folder) }
+
   cases = as_csv(report.suite_table(suite))
   pairs = as_csv(report.pair_table(suite))
 
@@ -46,10 +49,12 @@ pub fn save(suite: Suite, folder: Path, take held: io.Lock?) {
 
   // An earlier run's table would send testers to the wrong cases, so a notice takes its place
   // first. If this run is cut short, the table is then missing, and never wrong.
-  io.save("{folder}/pairs.csv", as_csv([["This table wasn't saved. Run the command again."]]))
+  io.save(pairs_path(folder), as_csv([["This table wasn't saved. Run the command again."]]))
   earlier.replace_if_unchanged("{folder}/suite.csv", cases)
-  io.save("{folder}/pairs.csv", pairs)
+  io.save(pairs_path(folder), pairs)
 }
+
+fn pairs_path(folder: Path) -> Path { "{folder}/pairs.csv" }
 
 // Unlike file_changes.snapshot, this doesn't wait forever on a named pipe.
 fn snapshot(path: Path) -> Snapshot {
