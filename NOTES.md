@@ -1,10 +1,5 @@
 # Notes
 
-## Open questions
-- **Should a run fail if it can't say that no case can have a value?** Today it does: if standard
-  error is closed or full, the exit code is 2, and nothing is saved. The ticket says that these
-  lines leave the exit code as it is, but a run that succeeded without them would break rule 14.
-
 ## Rules that must always hold
 1. Every pair that the old suite tested is still tested.
 2. No case has a combination that the client has forbidden.
@@ -25,7 +20,8 @@
 12. A saved cell is exactly its name or value, with at most one `'` added, at its front.
 13. What a replaced suite.csv held is still in that folder, even if the run is cut short, and no
     copy is ever overwritten.
-14. In a run that succeeds, each value is either in some case or reported as in none, never both.
+14. In a run that succeeds, each value is either in some case or reported as in none, never both. If
+    a value that no case can have can't be reported, the exit code is 2, and nothing is saved.
 
 ## Other rules
 - A pair isn't allowed if every case that has it would be forbidden, even if no rule names it.
