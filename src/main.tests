@@ -8,6 +8,7 @@ import unicode
 import server/scenarios { CommandResult, check_concurrent, read_file, run_command, write_file }
 import ./old_generator { OldGenerator }
 
+// This has a forbidden combination and a required case, and its suite has three cases.
 const small_plan = """
   \{
     "settings": \{"browser": ["Edge", "Safari"], "system": ["Windows", "macOS"]},
@@ -16,14 +17,48 @@ const small_plan = """
   }
   """
 
-const small_summary = "The suite has 3 cases. The old one had 3.\n"
+// The smallest plan that there is, and the files that --out saves for it.
+const one_case_plan = `{"settings": {"a": ["x"], "b": ["y"]}}`
+const one_case_suite = "\u{feff}case,a,b\r\n1,x,y\r\n"
+const one_case_pairs = "\u{feff}setting 1,value 1,setting 2,value 2,tested in\r\na,x,b,y,case 1\r\n"
+
+const example: [u8] = embed "../examples/portal.json"
 
 fn with_plan(plan: Str, scene: fn()) {
   scenarios.run(main, autostart: false, files: [("plan.json", plan)], scene)
 }
 
+fn with_example(scene: fn()) { with_plan(example.utf8_lossy(), scene) }
+
+fn with_earlier(plan: Str, saved: Str, scene: fn()) {
+  with_plan(plan, () => {
+    write_file("earlier.csv", saved)
+    scene()
+  })
+}
+
+const keep_in_place = "--keep out/suite.csv --out out"
+
+fn keep() -> CommandResult { run_command("plan.json --keep earlier.csv") }
+
+fn group_by(setting: Str) -> CommandResult { run_command("plan.json --group-by '{setting}'") }
+
+fn saved_tables() -> (Text?, Text?) { (read_file("out/suite.csv"), read_file("out/pairs.csv")) }
+
+fn saved_rows(name: Str) -> List<List<Text>> {
+  csv.rows(read_file("out/{name}") else panic("it wasn't saved"), ',')
+}
+
 fn failure(exit_code: u8, message: Str) -> CommandResult {
   CommandResult { exit_code, stderr: "fewer-cases: {message}\n" }
+}
+
+fn copy_line(number: Int) -> Text { "The earlier suite is in earlier-{number}.csv.\n" }
+
+// The last line on standard error, in a run that succeeds.
+fn sizes_line(size: Int, old_size: Int) -> Text {
+  noun = if size == 1 { "case" } else { "cases" }
+  "The suite has {size} {noun}. The old one had {old_size}.\n"
 }
 
 test "the suite is printed, and then where each pair is tested" with scenarios {
@@ -42,7 +77,7 @@ test "the suite is printed, and then where each pair is tested" with scenarios {
     """
 
   with_plan(small_plan, () => {
-    expect run_command("plan.json") == CommandResult { stdout, stderr: small_summary }
+    expect run_command("plan.json") == CommandResult { stdout, stderr: sizes_line(3, 3) }
   })
 }
 
@@ -84,16 +119,11 @@ test "a plan is refused if its rules together allow no case" with scenarios {
   })
 }
 
-const example: [u8] = embed "../examples/portal.json"
-
-fn with_example(scene: fn()) { with_plan(example.utf8_lossy(), scene) }
-
 test "more --effort gives a smaller suite" with scenarios {
   // One of the old cases has no pair of its own, and goes without a move.
   (option, size) = each(("--effort 0", 18), ("--effort 5", 17), ("--effort 2000", 16), ("", 16))
   with_example(() => {
-    expect run_command("plan.json {option}").stderr
-      == "The suite has {size} cases. The old one had 19.\n"
+    expect run_command("plan.json {option}").stderr == sizes_line(size, 19)
   })
 }
 
@@ -116,41 +146,36 @@ test "a wrong option is refused, and not ignored" with scenarios {
   })
 }
 
-const other_plan = `{"settings": {"a": ["x"], "b": ["y"]}}`
-
-fn saved_tables() -> (Text?, Text?) { (read_file("out/suite.csv"), read_file("out/pairs.csv")) }
-
-const other_suite = "\u{feff}case,a,b\r\n1,x,y\r\n"
-const other_pairs = "\u{feff}setting 1,value 1,setting 2,value 2,tested in\r\na,x,b,y,case 1\r\n"
-const notice = "\u{feff}This table wasn't saved. Run the command again.\r\n"
-
 test "--out saves both tables, in place of an earlier run's" with scenarios {
   with_plan(small_plan, () => {
-    write_file("other.json", other_plan)
-    expect run_command("plan.json --out out") == CommandResult { stderr: small_summary }
+    write_file("other.json", one_case_plan)
+    expect run_command("plan.json --out out") == CommandResult { stderr: sizes_line(3, 3) }
     expect run_command("other.json --out out").exit_code == 0
-    expect saved_tables() == (other_suite, other_pairs)
+    expect saved_tables() == (one_case_suite, one_case_pairs)
   })
 }
 
 test "two runs that save in one folder act as if one ran after the other" with scenarios {
   with_plan(small_plan, () => {
-    write_file("other.json", other_plan)
+    write_file("other.json", one_case_plan)
     check_concurrent("plan.json --out out", "other.json --out out")
   })
 }
 
+const unsaved_notice = "\u{feff}This table wasn't saved. Run the command again.\r\n"
+
 test "whatever fails, a saved table belongs to the suite beside it" with scenarios {
   with_plan(small_plan, () => {
-    write_file("other.json", other_plan)
+    write_file("other.json", one_case_plan)
     expect run_command("plan.json --out out").exit_code == 0
     (old_suite, old_pairs) = saved_tables()
 
     result = simulate(() => run_command("other.json --out out"))
     (suite, pairs) = saved_tables()
-    expect suite == old_suite or suite == other_suite
-    expect pairs == notice or pairs == if suite == old_suite { old_pairs } else { other_pairs }
-    expect result.exit_code != 0 or (suite == other_suite and pairs == other_pairs)
+    expect suite == old_suite or suite == one_case_suite
+    expect pairs == unsaved_notice
+      or pairs == if suite == old_suite { old_pairs } else { one_case_pairs }
+    expect result.exit_code != 0 or (suite == one_case_suite and pairs == one_case_pairs)
   })
 }
 
@@ -176,23 +201,12 @@ test "a pair that the old generator missed isn't passed off as forbidden" with s
     OldGenerator.generate.answer_next(:ok([[1, 1], [0, 0]]))
     expect run_command("plan.json") == missed
 
-    write_file("other.json", other_plan)
+    write_file("other.json", one_case_plan)
     OldGenerator.generate.answer_next(:ok([]))
     expect run_command("other.json --out out") == missed
     expect saved_tables() == (none, none)
   })
 }
-
-fn with_earlier(plan: Str, saved: Str, scene: fn()) {
-  with_plan(plan, () => {
-    write_file("earlier.csv", saved)
-    scene()
-  })
-}
-
-const keep_in_place = "--keep out/suite.csv --out out"
-
-fn keep() -> CommandResult { run_command("plan.json --keep earlier.csv") }
 
 test "a new value adds cases, and the earlier ones keep their numbers" with scenarios {
   plan = """
@@ -222,12 +236,7 @@ test "a new value adds cases, and the earlier ones keep their numbers" with scen
 
     """
 
-  stderr = """
-    Kept 4, added 2, retired 0.
-    The suite has 6 cases. The old one had 6.
-
-    """
-
+  stderr = "Kept 4, added 2, retired 0.\n" + sizes_line(6, 6)
   with_earlier(plan, saved, () => { expect keep() == CommandResult { stdout, stderr } })
 }
 
@@ -269,15 +278,15 @@ test "cases that the plan rules out are retired, and their numbers aren't used a
 
     """
 
-  stderr = """
+  messages = """
     Case 3 is retired: it's forbidden.
     Case 5 is retired: "Edge" isn't a value of "browser".
     Case 6 is retired: "Edge" isn't a value of "browser".
     Kept 3, added 2, retired 3.
-    The suite has 5 cases. The old one had 5.
 
     """
 
+  stderr = messages + sizes_line(5, 5)
   with_earlier(plan, saved, () => { expect keep() == CommandResult { stdout, stderr } })
 }
 
@@ -329,13 +338,13 @@ test "earlier cases get values for a new setting, if any will do" with scenarios
 
     """
 
-  stderr = """
+  messages = """
     Case 2 is retired: it's forbidden.
     Kept 3, added 1, retired 1.
-    The suite has 4 cases. The old one had 4.
 
     """
 
+  stderr = messages + sizes_line(4, 4)
   with_earlier(plan, saved, () => { expect keep() == CommandResult { stdout, stderr } })
 }
 
@@ -388,7 +397,7 @@ test "a column that names no setting is dropped, and so are cases that add nothi
 
     """
 
-  stderr = """
+  messages = """
     The column "result" is dropped.
     Case 1 is retired: other cases test its pairs.
     Case 4 is retired: other cases test its pairs.
@@ -396,10 +405,10 @@ test "a column that names no setting is dropped, and so are cases that add nothi
     Case 7 is retired: other cases test its pairs.
     Case 9 is retired: other cases test its pairs.
     Kept 4, added 0, retired 5.
-    The suite has 4 cases. The old one had 5.
 
     """
 
+  stderr = messages + sizes_line(4, 5)
   with_earlier(plan, saved, () => { expect keep() == CommandResult { stdout, stderr } })
 }
 
@@ -430,41 +439,41 @@ test "the file that's kept may be the one that --out replaces" with scenarios {
 
     """
 
-  sizes = "The suite has 6 cases. The old one had 6.\n"
   with_plan(plan, () => {
     write_file("out/suite.csv", saved)
     expect run_command("plan.json {keep_in_place}")
-      == CommandResult { stderr: "Kept 4, added 2, retired 0.\n" + copy_line(1) + sizes }
+      == CommandResult { stderr: "Kept 4, added 2, retired 0.\n" + copy_line(1) + sizes_line(6, 6) }
     expect run_command("plan.json --keep out/suite.csv")
-      == CommandResult { stdout, stderr: "Kept 6, added 0, retired 0.\n" + sizes }
+      == CommandResult { stdout, stderr: "Kept 6, added 0, retired 0.\n" + sizes_line(6, 6) }
   })
 }
 
 test "two runs that keep one suite don't give a number to two cases" with scenarios {
-  with_plan(other_plan.replace(`"y"`, `"y", "z"`), () => {
-    write_file("other.json", other_plan.replace(`"x"`, `"x", "w"`))
-    write_file("out/suite.csv", other_suite)
+  with_plan(one_case_plan.replace(`"y"`, `"y", "z"`), () => {
+    write_file("other.json", one_case_plan.replace(`"x"`, `"x", "w"`))
+    write_file("out/suite.csv", one_case_suite)
     check_concurrent("plan.json {keep_in_place}", "other.json {keep_in_place}")
   })
 }
 
 test "whatever fails, a case doesn't leave the saved suite without being reported" with scenarios {
-  saved = other_suite + "2,w,y\r\n"
-  with_plan(other_plan, () => {
+  saved = one_case_suite + "2,w,y\r\n"
+  with_plan(one_case_plan, () => {
     write_file("out/suite.csv", saved)
     result = simulate(() => run_command("plan.json {keep_in_place}"))
     suite = read_file("out/suite.csv")
-    expect suite == saved or (suite == other_suite and result.stderr.contains("Case 2 is retired"))
+    expect suite == saved
+      or (suite == one_case_suite and result.stderr.contains("Case 2 is retired"))
 
     expect run_command("plan.json {keep_in_place}").exit_code == 0
-    expect saved_tables() == (other_suite, other_pairs)
+    expect saved_tables() == (one_case_suite, one_case_pairs)
   })
 }
 
 test "--out makes its folder for a suite that's kept from elsewhere" with scenarios {
-  with_earlier(other_plan, other_suite, () => {
+  with_earlier(one_case_plan, one_case_suite, () => {
     expect run_command("plan.json --keep earlier.csv --out out").exit_code == 0
-    expect saved_tables() == (other_suite, other_pairs)
+    expect saved_tables() == (one_case_suite, one_case_pairs)
   })
 }
 
@@ -489,7 +498,7 @@ test "a file that's missing or wrong gives no suite" with scenarios {
 }
 
 test "a line break in a value can't forge a line of the report" with scenarios {
-  with_earlier(other_plan, "case,a,b\n1,\"z\nCase 2 is retired\",y\n2,x,y", () => {
+  with_earlier(one_case_plan, "case,a,b\n1,\"z\nCase 2 is retired\",y\n2,x,y", () => {
     expect keep().stderr.lines()[..2] == [
       `Case 1 is retired: "z\x0aCase 2 is retired" isn't a value of "a".`,
       "Kept 1, added 0, retired 1.",
@@ -498,7 +507,7 @@ test "a line break in a value can't forge a line of the report" with scenarios {
 }
 
 test "earlier cases don't excuse a pair that the old generator missed" with scenarios {
-  with_earlier(other_plan, other_suite, () => {
+  with_earlier(one_case_plan, one_case_suite, () => {
     OldGenerator.generate.answer_next(:ok([]))
     expect keep() == failure(3, "the old generator's suite is wrong: an allowed pair isn't tested")
   })
@@ -520,12 +529,8 @@ test "the example needs four cases for another language, and none for a switch" 
   })
 }
 
-fn group_by(setting: Str) -> CommandResult { run_command("plan.json --group-by '{setting}'") }
-
 const systems_plan =
   `{"settings": {"browser": ["Firefox", "Chrome"], "system": ["Windows", "macOS", "Android"]}}`
-
-const systems_summary = "The suite has 6 cases. The old one had 6.\n"
 
 test "--group-by lists one value's cases after another's, printed or saved" with scenarios {
   stdout = """
@@ -548,9 +553,9 @@ test "--group-by lists one value's cases after another's, printed or saved" with
     """
 
   with_plan(systems_plan, () => {
-    expect group_by("system") == CommandResult { stdout, stderr: systems_summary }
+    expect group_by("system") == CommandResult { stdout, stderr: sizes_line(6, 6) }
     expect run_command("plan.json --group-by system --out out")
-      == CommandResult { stderr: systems_summary }
+      == CommandResult { stderr: sizes_line(6, 6) }
 
     saved = ["suite.csv", "pairs.csv"].map(name => unicode.format_table(saved_rows(name), []))
     expect saved.join("\n") == stdout
@@ -589,9 +594,8 @@ test "a required case goes at the head of its own group" with scenarios {
 
     """
 
-  stderr = "The suite has 6 cases. The old one had 6.\n"
   with_plan(plan, () => {
-    expect group_by("system") == CommandResult { stdout, stderr }
+    expect group_by("system") == CommandResult { stdout, stderr: sizes_line(6, 6) }
   })
 }
 
@@ -625,12 +629,7 @@ test "a value that no case has is passed over" with scenarios {
 
     """
 
-  stderr = """
-    No case can have "Ubuntu" for "operating system".
-    The suite has 3 cases. The old one had 3.
-
-    """
-
+  stderr = "No case can have \"Ubuntu\" for \"operating system\".\n" + sizes_line(3, 3)
   with_plan(plan, () => {
     expect group_by("operating system") == CommandResult { stdout, stderr }
   })
@@ -674,9 +673,8 @@ test "the pair table has the grouped suite's numbers, in rising order" with scen
 
     """
 
-  stderr = "The suite has 4 cases. The old one had 4.\n"
   with_plan(plan, () => {
-    expect group_by("language") == CommandResult { stdout, stderr }
+    expect group_by("language") == CommandResult { stdout, stderr: sizes_line(4, 4) }
   })
 }
 
@@ -715,9 +713,8 @@ test "the suite is grouped once it has been shrunk" with scenarios {
 
     """
 
-  stderr = "The suite has 4 cases. The old one had 5.\n"
   with_plan(plan, () => {
-    expect group_by("account") == CommandResult { stdout, stderr }
+    expect group_by("account") == CommandResult { stdout, stderr: sizes_line(4, 5) }
   })
 }
 
@@ -760,7 +757,7 @@ test "kept cases are grouped under their own numbers" with scenarios {
 
     """
 
-  changes = """
+  messages = """
     Case 2 is retired: "Edge" isn't a value of "browser".
     Kept 2, added 4, retired 1.
 
@@ -768,7 +765,7 @@ test "kept cases are grouped under their own numbers" with scenarios {
 
   with_earlier(systems_plan, saved, () => {
     expect run_command("plan.json --keep earlier.csv --group-by system")
-      == CommandResult { stdout, stderr: changes + systems_summary }
+      == CommandResult { stdout, stderr: messages + sizes_line(6, 6) }
   })
 }
 
@@ -802,12 +799,11 @@ test "two values that differ by a ' keep their own cases" with scenarios {
     """
 
   typed = "case,password,browser\n4,admin';'--,Chrome\n6,admin';--,Chrome\n"
-  sizes = "The suite has 3 cases. The old one had 3.\n"
   with_earlier(passwords_plan, typed, () => {
     expect run_command("plan.json --keep earlier.csv --out out")
-      == CommandResult { stderr: "Kept 2, added 1, retired 0.\n" + sizes }
+      == CommandResult { stderr: "Kept 2, added 1, retired 0.\n" + sizes_line(3, 3) }
     expect run_command("plan.json --keep out/suite.csv")
-      == CommandResult { stdout, stderr: "Kept 3, added 0, retired 0.\n" + sizes }
+      == CommandResult { stdout, stderr: "Kept 3, added 0, retired 0.\n" + sizes_line(3, 3) }
   })
 }
 
@@ -841,7 +837,7 @@ test "a suite that was saved with a ' inside its cells is still kept" with scena
 
     """
 
-  stderr = "Kept 3, added 1, retired 0.\nThe suite has 4 cases. The old one had 4.\n"
+  stderr = "Kept 3, added 1, retired 0.\n" + sizes_line(4, 4)
   with_earlier(plan, "\u{feff}" + saved.replace("\n", "\r\n"), () => {
     expect keep() == CommandResult { stdout, stderr }
   })
@@ -849,7 +845,7 @@ test "a suite that was saved with a ' inside its cells is still kept" with scena
 
 test "a suite that's replaced can be brought back, with the testers' results" with scenarios {
   old_plan = `{"settings": {"browser": ["Chrome", "Edge"], "language": ["English", "Telugu"]}}`
-  with_results = """
+  filled_in = """
     case,browser,language,result
     2,Edge,Telugu,fail
     3,Chrome,English,pass
@@ -858,7 +854,7 @@ test "a suite that's replaced can be brought back, with the testers' results" wi
 
     """
 
-  changes = """
+  messages = """
     The column "result" is dropped.
     Case 2 is retired: "Edge" isn't a value of "browser".
     Case 5 is retired: "Edge" isn't a value of "browser".
@@ -881,44 +877,42 @@ test "a suite that's replaced can be brought back, with the testers' results" wi
 
     """
 
-  sizes = "The suite has 4 cases. The old one had 4.\n"
   second = "case,browser,language\n1,Chrome,English\n"
   with_plan(old_plan, () => {
     write_file("new.json", old_plan.replace("Edge", "Firefox"))
-    write_file("out/suite.csv", with_results)
+    write_file("out/suite.csv", filled_in)
     write_file("out/earlier-2.csv", second)
     result = run_command("new.json {keep_in_place}")
-    expect read_file("out/earlier-1.csv") == with_results
-    expect result == CommandResult { stderr: changes + copy_line(1) + sizes }
+    expect read_file("out/earlier-1.csv") == filled_in
+    expect result == CommandResult { stderr: messages + copy_line(1) + sizes_line(4, 4) }
 
     kept = read_file("out/suite.csv")
-    expect run_command("new.json --out out") == CommandResult { stderr: copy_line(3) + sizes }
+    expect run_command("new.json --out out")
+      == CommandResult { stderr: copy_line(3) + sizes_line(4, 4) }
     expect read_file("out/earlier-2.csv") == second and read_file("out/earlier-3.csv") == kept
 
-    stderr = "The column \"result\" is dropped.\nKept 4, added 0, retired 0.\n" + sizes
+    stderr = "The column \"result\" is dropped.\nKept 4, added 0, retired 0.\n" + sizes_line(4, 4)
     expect run_command("plan.json --keep out/earlier-1.csv") == CommandResult { stdout, stderr }
   })
 }
-
-fn copy_line(number: Int) -> Text { "The earlier suite is in earlier-{number}.csv.\n" }
 
 // What's under each of the first few names for a copy.
 fn copies() -> List<Text?> {
   List.filled_by(3, at => read_file("out/earlier-{at + 1}.csv"))
 }
 
-const marked_up = "case,a,b,result\n1,x,y,pass\n"
+const with_results = "case,a,b,result\n1,x,y,pass\n"
 
 test "any suite.csv is copied once, when it changes" (held: List<u8>) with scenarios {
-  summary = "The suite has 1 case. The old one had 1.\n"
-  with_plan(other_plan, () => {
-    expect run_command("plan.json --out out") == CommandResult { stderr: summary }
+  with_plan(one_case_plan, () => {
+    expect run_command("plan.json --out out") == CommandResult { stderr: sizes_line(1, 1) }
     expect copies() == [none, none, none]
-    if held == other_suite.bytes { return }
+    if held == one_case_suite.bytes { return }
 
     write_file("out/suite.csv", held)
-    expect run_command("plan.json --out out") == CommandResult { stderr: copy_line(1) + summary }
-    expect run_command("plan.json --out out") == CommandResult { stderr: summary }
+    expect run_command("plan.json --out out")
+      == CommandResult { stderr: copy_line(1) + sizes_line(1, 1) }
+    expect run_command("plan.json --out out") == CommandResult { stderr: sizes_line(1, 1) }
     expect scenarios.read_file_bytes("out/earlier-1.csv") == held
     expect read_file("out/earlier-2.csv") is none
   })
@@ -927,25 +921,25 @@ test "any suite.csv is copied once, when it changes" (held: List<u8>) with scena
 test "whatever fails, what suite.csv held is still in the folder, and so is each copy"
     with scenarios {
   command = "plan.json " + each("--out out", keep_in_place)
-  with_plan(other_plan, () => {
-    write_file("out/suite.csv", marked_up)
+  with_plan(one_case_plan, () => {
+    write_file("out/suite.csv", with_results)
     write_file("out/earlier-1.csv", "the first")
     _ = simulate(() => run_command(command))
-    is_copied = copies() == ["the first", marked_up, none]
+    is_copied = copies() == ["the first", with_results, none]
     expect is_copied
-      or (copies() == ["the first", none, none] and read_file("out/suite.csv") == marked_up)
+      or (copies() == ["the first", none, none] and read_file("out/suite.csv") == with_results)
 
     // Nothing that was left behind gets in the next run's way.
     expect run_command(command).exit_code == 0
-    expect copies()[0] == "the first" and copies()[1] == marked_up
-    expect saved_tables() == (other_suite, other_pairs)
+    expect copies()[0] == "the first" and copies()[1] == with_results
+    expect saved_tables() == (one_case_suite, one_case_pairs)
   })
 }
 
 test "results that a tester saves during a run aren't lost" with scenarios {
   command = "plan.json " + each("--out out", keep_in_place)
-  at_start = each(other_suite, "case,a,b\n1,w,y\n")
-  with_plan(other_plan, () => {
+  at_start = each(one_case_suite, "case,a,b\n1,w,y\n")
+  with_plan(one_case_plan, () => {
     var lost_at = List<Int>(), operation = 0
     loop {
       operation += 1
@@ -955,11 +949,11 @@ test "results that a tester saves during a run aren't lost" with scenarios {
         operation,
         1m,
         () => run_command(command.replace(" out", " {folder}")),
-        _ => write_file("{folder}/suite.csv", marked_up),
+        _ => write_file("{folder}/suite.csv", with_results),
       )
 
       if edit_made is none { break }
-      if not ["suite", "earlier-1"].any(name => read_file("{folder}/{name}.csv") == marked_up) {
+      if not ["suite", "earlier-1"].any(name => read_file("{folder}/{name}.csv") == with_results) {
         lost_at.push(operation)
       }
     }
@@ -971,9 +965,9 @@ test "results that a tester saves during a run aren't lost" with scenarios {
 }
 
 test "if the copy can't be made, neither table changes" with scenarios {
-  long = marked_up.repeat(10_000)
+  long = with_results.repeat(10_000)
   is_full = each(true, false)
-  with_plan(other_plan, () => {
+  with_plan(one_case_plan, () => {
     write_file("out/suite.csv", long)
     write_file("out/pairs.csv", "its pairs")
     scenarios.main_host().edit_disk(disk => {
@@ -1012,12 +1006,7 @@ test "a browser that's forbidden on every system is reported" with scenarios {
 
     """
 
-  stderr = """
-    No case can have "Safari" for "browser".
-    The suite has 2 cases. The old one had 2.
-
-    """
-
+  stderr = "No case can have \"Safari\" for \"browser\".\n" + sizes_line(2, 2)
   with_plan(plan, () => {
     expect group_by("system") == CommandResult { stdout, stderr }
   })
@@ -1038,13 +1027,13 @@ test "a value that's only ruled out by way of another is reported too" with scen
     }
     """
 
-  stderr = """
+  messages = """
     No case can have "member" for "account".
     No case can have "card" for "payment".
-    The suite has 1 case. The old one had 1.
 
     """
 
+  stderr = messages + sizes_line(1, 1)
   with_plan(plan, () => {
     expect run_command("plan.json --out out") == CommandResult { stderr }
   })
@@ -1153,10 +1142,6 @@ fn expected_warnings(plan: ClientPlan, cases: [Names]) -> Text {
   lines
 }
 
-fn saved_rows(name: Str) -> List<List<Text>> {
-  csv.rows(read_file("out/{name}") else panic("it wasn't saved"), ',')
-}
-
 // Checks the numbers and the headings of the saved suite, and returns its cases.
 fn saved_cases(plan: ClientPlan) -> Numbered {
   cases = listed_cases(plan)
@@ -1249,7 +1234,7 @@ fn shuffled_file(columns: [Text], cases: Numbered, edit rng: random.Rng) -> Text
   writer.take_text()
 }
 
-// The first step of the ticket.
+// The first step.
 fn why_ruled_out(plan: ClientPlan, allowed: [Names], earlier: Names) -> Text? {
   for name, values in plan.settings {
     if earlier.get(name) is some(value) and not values.has(value) {
@@ -1279,7 +1264,7 @@ fn value_positions(plan: ClientPlan, case: Names) -> List<Int> {
   plan.settings.map((name, values) => values.find(case[name]) else panic("it's allowed"))
 }
 
-test "--keep gives what the ticket's four steps do" (seed: Int) with scenarios {
+test "--keep gives what the four steps in NOTES.md do" (seed: Int) with scenarios {
   plan = random_plan(seed, padded: "off ")
   allowed = allowed_cases(plan)
   var rng = random.new(~seed)
