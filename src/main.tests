@@ -1,15 +1,13 @@
 // These tests run the real main, and the real Python, on a simulated machine.
 import csv
 import glue
-import json { Json }
-import random
 import sim
 import unicode
 import server/scenarios { CommandResult, check_concurrent, read_file, run_command, write_file }
 import ./old_generator { OldGenerator }
 
 // This has a forbidden combination and a required case, and its suite has three cases.
-const small_plan = """
+pub const small_plan = """
   \{
     "settings": \{"browser": ["Edge", "Safari"], "system": ["Windows", "macOS"]},
     "forbidden": [\{"browser": "Safari", "system": "Windows"}],
@@ -18,45 +16,47 @@ const small_plan = """
   """
 
 // The smallest plan that there is, and the files that --out saves for it.
-const one_case_plan = `{"settings": {"a": ["x"], "b": ["y"]}}`
-const one_case_suite = "\u{feff}case,a,b\r\n1,x,y\r\n"
-const one_case_pairs = "\u{feff}setting 1,value 1,setting 2,value 2,tested in\r\na,x,b,y,case 1\r\n"
+pub const one_case_plan = `{"settings": {"a": ["x"], "b": ["y"]}}`
+pub const one_case_suite = "\u{feff}case,a,b\r\n1,x,y\r\n"
 
-const example: [u8] = embed "../examples/portal.json"
+pub const one_case_pairs =
+  "\u{feff}setting 1,value 1,setting 2,value 2,tested in\r\na,x,b,y,case 1\r\n"
 
-fn with_plan(plan: Str, scene: fn()) {
+pub const example: [u8] = embed "../examples/portal.json"
+
+pub fn with_plan(plan: Str, scene: fn()) {
   scenarios.run(main, autostart: false, files: [("plan.json", plan)], scene)
 }
 
-fn with_example(scene: fn()) { with_plan(example.utf8_lossy(), scene) }
+pub fn with_example(scene: fn()) { with_plan(example.utf8_lossy(), scene) }
 
-fn with_earlier(plan: Str, saved: Str, scene: fn()) {
+pub fn with_earlier(plan: Str, saved: Str, scene: fn()) {
   with_plan(plan, () => {
     write_file("earlier.csv", saved)
     scene()
   })
 }
 
-const keep_in_place = "--keep out/suite.csv --out out"
+pub const keep_in_place = "--keep out/suite.csv --out out"
 
-fn keep() -> CommandResult { run_command("plan.json --keep earlier.csv") }
+pub fn keep() -> CommandResult { run_command("plan.json --keep earlier.csv") }
 
-fn group_by(setting: Str) -> CommandResult { run_command("plan.json --group-by '{setting}'") }
+pub fn group_by(setting: Str) -> CommandResult { run_command("plan.json --group-by '{setting}'") }
 
-fn saved_tables() -> (Text?, Text?) { (read_file("out/suite.csv"), read_file("out/pairs.csv")) }
+pub fn saved_tables() -> (Text?, Text?) { (read_file("out/suite.csv"), read_file("out/pairs.csv")) }
 
-fn saved_rows(name: Str) -> List<List<Text>> {
+pub fn saved_rows(name: Str) -> List<List<Text>> {
   csv.rows(read_file("out/{name}") else panic("it wasn't saved"), ',')
 }
 
-fn failure(exit_code: u8, message: Str) -> CommandResult {
+pub fn failure(exit_code: u8, message: Str) -> CommandResult {
   CommandResult { exit_code, stderr: "fewer-cases: {message}\n" }
 }
 
-fn copy_line(number: Int) -> Text { "The earlier suite is in earlier-{number}.csv.\n" }
+pub fn copy_line(number: Int) -> Text { "The earlier suite is in earlier-{number}.csv.\n" }
 
 // The last line on standard error, in a run that succeeds.
-fn sizes_line(size: Int, old_size: Int) -> Text {
+pub fn sizes_line(size: Int, old_size: Int) -> Text {
   noun = if size == 1 { "case" } else { "cases" }
   "The suite has {size} {noun}. The old one had {old_size}.\n"
 }
@@ -1043,358 +1043,5 @@ test "a line break in a value that no case can have is escaped" with scenarios {
   plan = `{"settings": {"a\r": ["x", "z\nKept"], "b": ["y"]}, "forbidden": [{"a\r": "z\nKept"}]}`
   with_plan(plan, () => {
     expect run_command("plan.json").stderr.lines()[0] == `No case can have "z\x0aKept" for "a\x0d".`
-  })
-}
-
-// The rest compares the whole command with a list of every case. It knows settings and values only
-// by name, as the client and the testers do, and shares no code with the program.
-type Names = Map<Text, Text>
-type Numbered = Map<Int, Names>
-
-data ClientPlan { settings: Map<Text, List<Text>>, forbidden: List<Names>, required: List<Names> }
-
-ClientPlan is Json
-
-fn has_all(case: Names, part: Names) -> Bool { part.all((name, value) => case.get(name) == value) }
-
-fn allowed_cases(plan: ClientPlan) -> List<Names> {
-  var cases: List<Names> = [Map()]
-  for name, values in plan.settings {
-    cases = cases.flat_map(case => values.map(value => {
-      var longer = copy case
-      longer[name] = value
-      longer
-    }))
-  }
-
-  cases.filter(case => not plan.forbidden.any(combination => has_all(case, combination)))
-}
-
-fn some_of(items: [Text], count: Int, edit rng: random.Rng) -> List<Text> {
-  var shuffled = copy items
-  rng.shuffle(edit shuffled)
-  shuffled.truncate(count)
-  shuffled
-}
-
-// The settings share the names of their values, and nothing is written in any particular order.
-fn random_plan(seed: Int, padded: Text) -> ClientPlan {
-  var rng = random.new(seed), plan = ClientPlan { settings: Map(), forbidden: [], required: [] }
-  names = some_of(["browser", "Browser", "case", "భాష", "a, b"], 2 + rng.below(4), edit rng)
-  for name in names {
-    plan.settings[name] = some_of(["on", "On", padded, "", "1"], 1 + rng.below(4), edit rng)
-  }
-
-  for _ in 0..rng.below(8) {
-    chosen = some_of(names, [1, 2, 2, 2, 3, 3][rng.below(6)], edit rng)
-    plan.forbidden.push(
-      Map.of(chosen, name => (name, some_of(plan.settings[name], 1, edit rng)[0]))
-    )
-  }
-
-  allowed = allowed_cases(plan)
-  for _ in 0..rng.below(5) {
-    case = rng.choice(allowed) else break
-    plan.required.push(Map.of(some_of(names, names.size, edit rng), name => (name, case[name])))
-  }
-
-  plan
-}
-
-fn expected_cell(plan: ClientPlan, allowed: [Names], cases: Numbered, pair: Names) -> Text {
-  if plan.forbidden.any(combination => has_all(pair, combination)) { return "none: forbidden" }
-  if not allowed.any(case => has_all(case, pair)) { return "none: every case with it is forbidden" }
-
-  var numbers = List<Text>()
-  for number, case in cases {
-    if has_all(case, pair) { numbers.push("{number}") }
-  }
-
-  if numbers.size == 1 { "case {numbers[0]}" } else { "cases {numbers.join(", ")}" }
-}
-
-fn expected_pair_table(plan: ClientPlan, allowed: [Names], cases: Numbered) -> List<List<Text>> {
-  var rows: List<List<Text>> = [["setting 1", "value 1", "setting 2", "value 2", "tested in"]]
-  names = plan.settings.keys()
-  for at, first in names {
-    for second in names[at + 1..] {
-      for x in plan.settings[first] {
-        for y in plan.settings[second] {
-          pair: Names = Map.of_pairs([(first, x), (second, y)])
-          rows.push([first, x, second, y, expected_cell(plan, allowed, cases, pair)])
-        }
-      }
-    }
-  }
-
-  rows
-}
-
-fn expected_warnings(plan: ClientPlan, cases: [Names]) -> Text {
-  var lines = ""
-  for name, values in plan.settings {
-    for value in values {
-      if cases.any(case => case[name] == value) { continue }
-      lines.add("No case can have \"{value}\" for \"{name}\".\n")
-    }
-  }
-
-  lines
-}
-
-// Checks the numbers and the headings of the saved suite, and returns its cases.
-fn saved_cases(plan: ClientPlan) -> Numbered {
-  cases = listed_cases(plan)
-  expect cases.keys().is_sorted()
-  cases
-}
-
-// The same for a grouped suite, whose numbers needn't rise.
-fn listed_cases(plan: ClientPlan) -> Numbered {
-  rows = saved_rows("suite.csv")
-  expect rows[0] == ["case"] + plan.settings.keys()
-
-  var cases: Numbered = Map()
-  for row in rows[1..] {
-    number = row[0].to_int() else panic("it isn't a number")
-    expect row[0] == "{number}" and row.size == rows[0].size
-    expect not cases.has(number)
-    cases[number] = Map.of_pairs(List.filled_by(row.size - 1, n => (rows[0][n + 1], row[n + 1])))
-  }
-
-  cases
-}
-
-test "the saved tables keep every rule of the client's file" (seed: Int) with scenarios {
-  var plan = random_plan(seed, padded: "on ")
-  if plan.settings.any((_, values) => values.has("on") and values.has("on ")) {
-    expect Plan.read(json.encode(plan)) fails InvalidPlan { .. }
-    plan = random_plan(seed, padded: "off ")
-  }
-
-  allowed = allowed_cases(plan)
-  with_plan(json.encode(plan), () => {
-    result = run_command("plan.json --out out --effort 100")
-    if allowed.is_empty() {
-      expect result == failure(1, "plan.json: every possible case is forbidden")
-      return
-    }
-
-    expect result.exit_code == 0
-    numbered = saved_cases(plan)
-    cases = numbered.values()
-    expect numbered.keys() == List.filled_by(cases.size, at => at + 1)
-    expect cases.all(case => allowed.has(case))
-    expect saved_rows("pairs.csv") == expected_pair_table(plan, allowed, numbered)
-
-    // A value is reported just if no allowed case has it, and just if the suite doesn't.
-    warnings = result.stderr.cut_text("The suite has").0
-    expect warnings == expected_warnings(plan, allowed)
-    expect warnings == expected_warnings(plan, cases)
-
-    var required = List<Names>()
-    for case in plan.required { required.push_unique(case) }
-    expect cases.first_items(required.size) == required
-    expect required.all(case => cases.count(each => each == case) == 1)
-    check_keeping_changes_nothing()
-  })
-}
-
-fn check_keeping_changes_nothing(options: Str = "") {
-  tables = saved_tables()
-  result = run_command("plan.json {keep_in_place} --seed 5 {options}")
-  expect result.exit_code == 0 and result.stderr.contains(", added 0, retired 0.")
-  expect saved_tables() == tables
-}
-
-// Half of these files lack some settings. The cases are in rising order, and some values have gone.
-fn random_earlier(plan: ClientPlan, edit rng: random.Rng) -> (List<Text>, Numbered) {
-  count = if rng.below(2) == 0 { plan.settings.size } else { rng.below(plan.settings.size) }
-  columns = some_of(plan.settings.keys(), count, edit rng)
-  var cases: Numbered = Map(), number = 0
-  for _ in 0..rng.below(25) {
-    number += 1 + rng.below(3)
-    cases[number] = Map.of(columns, name => {
-      value = some_of(plan.settings[name], 1, edit rng)[0]
-      (name, if rng.below(20) == 0 { "gone" } else { value })
-    })
-  }
-
-  (columns, cases)
-}
-
-fn shuffled_file(columns: [Text], cases: Numbered, edit rng: random.Rng) -> Text {
-  var writer = csv.Writer.for_programs(','), entries = cases.entry_list()
-  rng.shuffle(edit entries)
-  writer.write_row(["case"] + columns)
-  for entry in entries {
-    writer.write_row(["{entry.key}"] + columns.map(name => entry.value[name]))
-  }
-
-  writer.take_text()
-}
-
-// The first step.
-fn why_ruled_out(plan: ClientPlan, allowed: [Names], earlier: Names) -> Text? {
-  for name, values in plan.settings {
-    if earlier.get(name) is some(value) and not values.has(value) {
-      return "\"{value}\" isn't a value of \"{name}\""
-    }
-  }
-
-  if allowed.any(case => has_all(case, earlier)) { none } else { "it's forbidden" }
-}
-
-fn has_own_pair(cases: Numbered, number: Int) -> Bool {
-  cases[number].any((first, x) => cases[number].any((second, y) => {
-    first != second and cases.count((_, case) => case[first] == x and case[second] == y) == 1
-  }))
-}
-
-// The last step. `cases` has all that the first three steps gave.
-fn without_needless(take cases: Numbered, untaken: [Int]) -> Numbered {
-  for number in reverse untaken {
-    if not has_own_pair(cases, number) { cases.retain((other, _) => other != number) }
-  }
-
-  cases
-}
-
-fn value_positions(plan: ClientPlan, case: Names) -> List<Int> {
-  plan.settings.map((name, values) => values.find(case[name]) else panic("it's allowed"))
-}
-
-test "--keep gives what the four steps in NOTES.md do" (seed: Int) with scenarios {
-  plan = random_plan(seed, padded: "off ")
-  allowed = allowed_cases(plan)
-  var rng = random.new(~seed)
-  (columns, earlier) = random_earlier(plan, edit rng)
-  effort = [0, 3, 100][rng.below(3)]
-  with_earlier(json.encode(plan), shuffled_file(columns, earlier, edit rng), () => {
-    result = run_command("plan.json --keep earlier.csv --out out --effort {effort}")
-    if allowed.is_empty() {
-      expect result == failure(1, "plan.json: every possible case is forbidden")
-      return
-    }
-
-    expect result.exit_code == 0
-    cases = saved_cases(plan)
-    expect cases.all((_, case) => allowed.has(case))
-    expect saved_rows("pairs.csv") == expected_pair_table(plan, allowed, cases)
-    check_steps(plan, allowed, earlier, cases, has_new: columns.size < plan.settings.size)
-    warnings = expected_warnings(plan, allowed)
-    changes = expected_changes(plan, allowed, earlier, cases).join("\n")
-    expect result.stderr.starts_with("{warnings}{changes}\nThe suite has {cases.size} case")
-    check_keeping_changes_nothing()
-  })
-}
-
-fn check_steps(
-  plan: ClientPlan,
-  allowed: [Names],
-  earlier: Numbered,
-  cases: Numbered,
-  has_new: Bool,
-) {
-  highest = earlier.keys().max() else 0
-  added = cases.keys().filter(number => not earlier.has(number))
-  expect added == List.filled_by(added.size, at => highest + 1 + at)
-  expect earlier.all((number, was) => has_all(cases.get(number) else was, was))
-
-  var untaken = earlier.keys().filter(n => why_ruled_out(plan, allowed, earlier[n]) is none)
-  var required = List<Names>(), missing = List<Names>()
-  for case in plan.required { required.push_unique(case) }
-  for case in required {
-    match untaken.find_where(number => has_all(case, earlier[number])) {
-      some(at) => expect cases.get(untaken.remove(at)) == case
-      none => missing.push(case)
-    }
-  }
-
-  expect added.first_items(missing.size).map(number => cases[number]) == missing
-  chosen = added[missing.size..]
-  expect chosen.map(number => value_positions(plan, cases[number])).is_sorted()
-  expect (chosen + untaken).all(number => not cases.has(number) or has_own_pair(cases, number))
-
-  // The values that a retired case had for new settings aren't shown, so it can't be put back.
-  if has_new { return }
-
-  var before_last_step = copy cases
-  for number in untaken { before_last_step[number] = earlier[number] }
-  expect chosen.all(number => has_own_pair(before_last_step, number))
-  expect without_needless(before_last_step, untaken) == cases
-}
-
-fn expected_changes(
-  plan: ClientPlan,
-  allowed: [Names],
-  earlier: Numbered,
-  cases: Numbered,
-) -> List<Text> {
-  var lines = List<Text>()
-  for number, was in earlier {
-    if cases.has(number) { continue }
-    why = why_ruled_out(plan, allowed, was) else "other cases test its pairs"
-    lines.push("Case {number} is retired: {why}.")
-  }
-
-  kept = cases.count((number, _) => earlier.has(number))
-  lines + ["Kept {kept}, added {cases.size - kept}, retired {lines.size}."]
-}
-
-fn in_groups(plan: ClientPlan, name: Str, cases: [Names]) -> List<Names> {
-  var listed = List<Names>()
-  for value in plan.settings[name] {
-    // The allowed cases are already in the plan's order of values, first setting first.
-    for case in plan.required + allowed_cases(plan) {
-      if case[name] == value and cases.has(case) { listed.push_unique(case) }
-    }
-  }
-
-  listed
-}
-
-fn numbered_down_the_page(listed: [Names], kept: Numbered, highest: Int) -> Numbered {
-  var numbered: Numbered = Map(), last = highest
-  for case in listed {
-    if kept.keys().first_where(number => kept[number] == case) is some(own) {
-      numbered[own] = case
-    } else {
-      last += 1
-      numbered[last] = case
-    }
-  }
-
-  numbered
-}
-
-test "--group-by only rearranges what the same command gives without it" (seed: Int, is_kept: Bool)
-    with scenarios {
-  plan = random_plan(seed, padded: "off ")
-  allowed = allowed_cases(plan)
-  var rng = random.new(~seed)
-  name = some_of(plan.settings.keys(), 1, edit rng)[0]
-  (columns, in_file) = random_earlier(plan, edit rng)
-  earlier: Numbered = if is_kept { in_file } else { Map() }
-  command = "plan.json --out out --effort 100" + if is_kept { " --keep earlier.csv" } else { "" }
-  with_earlier(json.encode(plan), shuffled_file(columns, earlier, edit rng), () => {
-    result = run_command(command)
-    ungrouped: Numbered = if allowed.is_empty() { Map() } else { saved_cases(plan) }
-    before = read_file("out/suite.csv")
-    grouped = run_command("{command} --group-by '{name}'")
-    copied = if read_file("out/suite.csv") == before { "" } else { copy_line(1) }
-    stderr = result.stderr.replace("The suite has", copied + "The suite has")
-    expect grouped == CommandResult { ..result, stderr }
-    if allowed.is_empty() { return }
-
-    var kept = copy ungrouped
-    kept.retain((number, _) => earlier.has(number))
-    listed = in_groups(plan, name, ungrouped.values())
-    expected = numbered_down_the_page(listed, kept, highest: earlier.keys().max() else 0)
-    expect listed_cases(plan).entry_list() == expected.entry_list()
-
-    rising = Map.of(expected.keys().sorted(), number => (number, expected[number]))
-    expect saved_rows("pairs.csv") == expected_pair_table(plan, allowed, rising)
-    check_keeping_changes_nothing("--group-by '{name}'")
   })
 }
