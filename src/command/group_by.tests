@@ -233,6 +233,49 @@ test "kept cases are grouped under their own numbers" with scenarios {
   })
 }
 
+test "an added case is numbered down the page, even if it's required" with scenarios {
+  plan = """
+    \{
+      "settings": \{"browser": ["Firefox", "Chrome"], "system": ["Windows", "macOS", "Android"]},
+      "required": [
+        \{"browser": "Chrome", "system": "Android"},
+        \{"browser": "Chrome", "system": "Windows"}
+      ]
+    }
+    """
+
+  saved = "case,browser,system\n2,Firefox,macOS\n7,Chrome,Windows\n9,Edge,Android\n"
+  stdout = """
+    case  browser  system
+    7     Chrome   Windows
+    10    Firefox  Windows
+    2     Firefox  macOS
+    11    Chrome   macOS
+    12    Chrome   Android
+    13    Firefox  Android
+
+    setting 1  value 1  setting 2  value 2  tested in
+    browser    Firefox  system     Windows  case 10
+    browser    Firefox  system     macOS    case 2
+    browser    Firefox  system     Android  case 13
+    browser    Chrome   system     Windows  case 7
+    browser    Chrome   system     macOS    case 11
+    browser    Chrome   system     Android  case 12
+
+    """
+
+  messages = """
+    Case 9 is retired: "Edge" isn't a value of "browser".
+    Kept 2, added 4, retired 1.
+
+    """
+
+  with_earlier(plan, saved, () => {
+    expect run_command("plan.json --keep earlier.csv --group-by system")
+      == CommandResult { stdout, stderr: messages + sizes_line(6, 6) }
+  })
+}
+
 test "--group-by needs a setting's exact name, and says so before the search" with scenarios {
   name = each("System", "system ", "sys", "Windows", "case", "")
   others = each("", "--out out", "--keep missing.csv")

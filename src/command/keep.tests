@@ -209,6 +209,43 @@ test "a column that names no setting is dropped, and so are cases that add nothi
   with_earlier(plan, saved, () => { expect keep() == CommandResult { stdout, stderr } })
 }
 
+test "a case number may have leading zeros, or be of any size" with scenarios {
+  plan = """
+    \{
+      "settings": \{"account": ["guest", "admin"], "payment": ["UPI", "card", "cash"]},
+      "forbidden": [\{"payment": "cash"}]
+    }
+    """
+
+  saved = "case,account,payment\n30,guest,UPI\n\n007,admin,card\n18446744073709551615,guest,cash\n"
+  stdout = """
+    case                  account  payment
+    7                     admin    card
+    30                    guest    UPI
+    18446744073709551616  guest    card
+    18446744073709551617  admin    UPI
+
+    setting 1  value 1  setting 2  value 2  tested in
+    account    guest    payment    UPI      case 30
+    account    guest    payment    card     case 18446744073709551616
+    account    guest    payment    cash     none: forbidden
+    account    admin    payment    UPI      case 18446744073709551617
+    account    admin    payment    card     case 7
+    account    admin    payment    cash     none: forbidden
+
+    """
+
+  messages = """
+    No case can have "cash" for "payment".
+    Case 18446744073709551615 is retired: it's forbidden.
+    Kept 2, added 2, retired 1.
+
+    """
+
+  stderr = messages + sizes_line(4, 4)
+  with_earlier(plan, saved, () => { expect keep() == CommandResult { stdout, stderr } })
+}
+
 test "the example needs four cases for another language, and none for a switch" with scenarios {
   plan = example.utf8_lossy()
   with_language = plan.replace(`"Urdu"]`, `"Urdu", "Tamil"]`)
@@ -242,6 +279,13 @@ test "a file that's missing or wrong gives no suite" with scenarios {
     expect run_command("plan.json --keep other.csv" + out)
       == failure(2, `"other.csv": no such file or folder`)
     expect saved_tables() == (none, none)
+  })
+}
+
+test "a row of empty cells is refused, and not skipped" with scenarios {
+  plan = `{"settings": {"browser": ["Chrome", "Safari"], "account": ["guest", "admin"]}}`
+  with_earlier(plan, "case,browser,account\n1,Chrome,guest\n,,\n", () => {
+    expect keep() == failure(1, `earlier.csv: line 3: "" isn't a positive whole number`)
   })
 }
 

@@ -14,10 +14,33 @@ test "a plan that's missing or wrong is refused" with scenarios {
   })
 }
 
+test "a plan is refused if a required case is forbidden" with scenarios {
+  plan = """
+    \{
+      "settings": \{"browser": ["Chrome", "Safari"], "account": ["guest", "admin"]},
+      "forbidden": [\{"browser": "Safari", "account": "admin"}],
+      "required": [\{"browser": "Safari", "account": "admin"}]
+    }
+    """
+
+  with_plan(plan, () => {
+    expect run_command("plan.json")
+      == failure(1, "plan.json: required case 1 has forbidden combination 1")
+  })
+}
+
 test "a stray space doesn't get a forbidden combination into the suite" with scenarios {
   with_plan(small_plan.replace(`"Edge", "Safari"`, `"Edge", "Safari", "Safari "`), () => {
     expect run_command("plan.json")
       == failure(1, `plan.json: values 2 and 3 of "browser" both look like "Safari"`)
+  })
+}
+
+test "two values are refused if they differ only in their spaces" with scenarios {
+  plan = `{"settings": {"system": ["Windows 11", "macOS", "Windows  11 "], "account": ["guest"]}}`
+  with_plan(plan, () => {
+    expect run_command("plan.json")
+      == failure(1, `plan.json: values 1 and 3 of "system" both look like "Windows 11"`)
   })
 }
 
@@ -35,6 +58,23 @@ test "a plan is refused if its rules together allow no case" with scenarios {
       "forbidden": [
         \{"a": "x", "b": "x"}, \{"a": "x", "c": "x"}, \{"b": "x", "c": "x"},
         \{"a": "y", "b": "y"}, \{"a": "y", "c": "y"}, \{"b": "y", "c": "y"}
+      ]
+    }
+    """
+
+  with_plan(plan, () => {
+    expect run_command("plan.json") == failure(1, "plan.json: every possible case is forbidden")
+  })
+}
+
+test "a plan is refused if the only value that's left goes with no other" with scenarios {
+  plan = """
+    \{
+      "settings": \{"browser": ["Chrome", "Safari"], "account": ["guest", "admin"]},
+      "forbidden": [
+        \{"browser": "Chrome"},
+        \{"browser": "Safari", "account": "guest"},
+        \{"browser": "Safari", "account": "admin"}
       ]
     }
     """
