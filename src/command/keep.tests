@@ -1,9 +1,11 @@
 // Examples of --keep.
+import glue
 import server/scenarios { CommandResult, check_concurrent, read_file, run_command, write_file }
 import ../main {
   copy_line, example, failure, keep, keep_in_place, one_case_pairs, one_case_plan, one_case_suite,
   saved_tables, sizes_line, with_earlier, with_example, with_plan,
 }
+import ../old_generator { OldGenerator }
 
 test "a new value adds cases, and the earlier ones keep their numbers" with scenarios {
   plan = """
@@ -331,6 +333,17 @@ test "the file that's kept may be the one that --out replaces" with scenarios {
       == CommandResult { stderr: "Kept 4, added 2, retired 0.\n" + copy_line(1) + sizes_line(6, 6) }
     expect run_command("plan.json --keep out/suite.csv")
       == CommandResult { stdout, stderr: "Kept 6, added 0, retired 0.\n" + sizes_line(6, 6) }
+  })
+}
+
+test "a kept suite stays as it is if the old generator fails" with scenarios {
+  saved = one_case_suite + "2,w,y\r\n"
+  with_plan(one_case_plan, () => {
+    write_file("out/suite.csv", saved)
+    OldGenerator.generate.answer_next(:failed(glue.LibraryError { message: "MemoryError" }))
+    expect run_command("plan.json {keep_in_place}")
+      == failure(3, "the old generator failed: MemoryError")
+    expect saved_tables() == (saved, none)
   })
 }
 

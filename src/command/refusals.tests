@@ -1,5 +1,4 @@
 // Runs that give no suite, because of the plan, an option or the old generator.
-import glue
 import server/scenarios { run_command, write_file }
 import ../main {
   failure, keep, one_case_plan, one_case_suite, saved_tables, small_plan, with_earlier, with_plan,
@@ -90,22 +89,6 @@ test "a wrong option is refused, and not ignored" with scenarios {
     result = run_command("plan.json {option}")
     expect result.exit_code == 2 and result.stdout == ""
     expect result.stderr.contains(option.cut(' ').0)
-  })
-}
-
-test "nothing is saved if the old generator fails, or breaks the client's rules" with scenarios {
-  with_plan(small_plan, () => {
-    OldGenerator.generate.answer_next(:failed(glue.LibraryError { message: "MemoryError" }))
-    expect run_command("plan.json --out out") == failure(3, "the old generator failed: MemoryError")
-
-    OldGenerator.generate.answer_next(each(:timed_out, :canceled, :malformed))
-    expect run_command("plan.json --out out")
-      == failure(3, "the old generator failed: it gave no answer")
-
-    OldGenerator.generate.answer_next(:ok([[1, 1], [1, 0]]))
-    expect run_command("plan.json --out out")
-      == failure(3, "the old generator's suite is wrong: a case has a forbidden combination")
-    expect saved_tables() == (none, none)
   })
 }
 

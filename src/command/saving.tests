@@ -1,10 +1,12 @@
 // What --out saves, and the copy that it makes of a suite that it replaces.
+import glue
 import sim
 import server/scenarios { CommandResult, check_concurrent, read_file, run_command, write_file }
 import ../main {
-  copy_line, keep_in_place, one_case_pairs, one_case_plan, one_case_suite, saved_tables, sizes_line,
-  small_plan, with_earlier, with_plan,
+  copy_line, failure, keep_in_place, one_case_pairs, one_case_plan, one_case_suite, saved_tables,
+  sizes_line, small_plan, with_earlier, with_plan,
 }
+import ../old_generator { OldGenerator }
 
 const unsaved_notice = "\u{feff}This table wasn't saved. Run the command again.\r\n"
 
@@ -28,6 +30,22 @@ test "--out makes its folder for a suite that's kept from elsewhere" with scenar
   with_earlier(one_case_plan, one_case_suite, () => {
     expect run_command("plan.json --keep earlier.csv --out out").exit_code == 0
     expect saved_tables() == (one_case_suite, one_case_pairs)
+  })
+}
+
+test "nothing is saved if the old generator fails, or breaks the client's rules" with scenarios {
+  with_plan(small_plan, () => {
+    OldGenerator.generate.answer_next(:failed(glue.LibraryError { message: "MemoryError" }))
+    expect run_command("plan.json --out out") == failure(3, "the old generator failed: MemoryError")
+
+    OldGenerator.generate.answer_next(each(:timed_out, :canceled, :malformed))
+    expect run_command("plan.json --out out")
+      == failure(3, "the old generator failed: it gave no answer")
+
+    OldGenerator.generate.answer_next(:ok([[1, 1], [1, 0]]))
+    expect run_command("plan.json --out out")
+      == failure(3, "the old generator's suite is wrong: a case has a forbidden combination")
+    expect saved_tables() == (none, none)
   })
 }
 
