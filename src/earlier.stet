@@ -111,7 +111,11 @@ fn EarlierSuite.from_rows(settings: [Setting], rows: [Row]) -> EarlierSuite {
     cases.push(read_case(row, header.cells.size, columns))
   }
 
-  EarlierSuite { cases: by_number(cases), is_new: columns.map(column => column is none), dropped }
+  EarlierSuite {
+    cases: sorted_by_number(cases),
+    is_new: columns.map(column => column is none),
+    dropped,
+  }
 }
 
 // For each setting, its position among the headings.
@@ -165,7 +169,7 @@ fn parse_number(cell: Str) -> CaseNumber? {
   if number.is_zero() { none } else { number }
 }
 
-fn by_number(take cases: List<EarlierCase>) -> List<EarlierCase> {
+fn sorted_by_number(take cases: List<EarlierCase>) -> List<EarlierCase> {
   claim if succeeds { is_in_order(result) and is_permutation(result, old cases) }
 
   cases.sort_with((one, other) => one.number.compare(other.number) < 0)

@@ -36,10 +36,10 @@ pub spec fn never_goes_back(setting: Int, cases: [Case], positions: [Int]) -> Bo
   }
 }
 
-pub fn by_number(count: Size) -> List<Size> {
-  claim result == range_list(0, count)
+pub fn all_positions(cases: [Case]) -> List<Size> {
+  claim result == range_list(0, cases.size)
 
-  List.filled_by(count, at => Size(at))
+  List.filled_by(cases.size, at => Size(at))
 }
 
 // Returns the positions of the cases, in the order that they're listed.
@@ -48,17 +48,9 @@ pub fn order(plan: Plan, setting: Size, cases: [Case]) -> List<Size> {
   claim is_grouped(plan, setting, cases, result)
   claim never_goes_back(setting, cases, result)
 
-  by_number(cases.size).sorted_by(at => key(plan, setting, cases[at]))
+  all_positions(cases).sorted_by(at => key(plan, setting, cases[at]))
 }
 
-pub fn sorted(plan: Plan, setting: Size, cases: [Case]) -> List<Case> {
-  claim is_permutation(result, cases)
-  claim is_grouped(plan, setting, result, range_list(0, result.size))
-  claim never_goes_back(setting, result, range_list(0, result.size))
-
-  cases.sorted_by(case => key(plan, setting, case))
-}
-
-fn key(plan: Plan, setting: Size, case: Case) -> (Size, Int, Case) {
+fn key(plan: Plan, setting: Size, case: Case) -> (Size, Int, [Size]) {
   (case[setting], plan.required.find(case) else plan.required.size, case)
 }

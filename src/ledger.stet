@@ -3,6 +3,7 @@
 import ./case_number { CaseNumber, are_rising, numbers_after }
 import ./dead_ends { DeadEnds }
 import ./earlier { EarlierCase, EarlierSuite }
+import ./listing { Listing }
 import ./plan { Case, Choice, Plan, has_distinct_names }
 import ./rules { can_run, is_allowed, is_forbidden, makes_all }
 
@@ -139,11 +140,13 @@ pub spec fn has_earlier_first(ledger: Ledger, numbers: [CaseNumber], count: Int)
   }
 }
 
-// Returns the numbers and the cases of the whole suite: those that are kept, and then those added.
-pub fn Ledger.number_with(self, added: [Case]) -> (List<CaseNumber>, List<Case>) {
-  claim are_rising(result.0)
-  claim has_kept_cases(self, result.0, result.1) and reuses_no_number(self, result.0, result.1)
-  claim has_earlier_first(self, result.0, result.1.size - added.size)
+// Lists the whole suite: the cases that are kept, and then those that are added.
+pub fn Ledger.listing_with(self, added: [Case]) -> Listing {
+  claim has_kept_cases(self, result.numbers, result.cases)
+  claim reuses_no_number(self, result.numbers, result.cases)
+  claim has_earlier_first(self, result.numbers, result.fixed_count)
+  claim result.fixed_count == result.cases.size - added.size
+  claim result.order == range_list(0, result.cases.size)
 
   earlier = @earlier.cases
   var numbers = List<CaseNumber>(), cases = List<Case>()
@@ -166,5 +169,6 @@ pub fn Ledger.number_with(self, added: [Case]) -> (List<CaseNumber>, List<Case>)
   }
 
   highest = earlier.last()?.number else CaseNumber.zero()
-  (numbers + numbers_after(highest, added.size), cases + added)
+  fixed_count = cases.size
+  Listing.new(cases + added, numbers + numbers_after(highest, added.size), fixed_count)
 }

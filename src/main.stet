@@ -73,8 +73,8 @@ claim before report.suite_table(_) {
 // Grouped or not, the suite that's shown gives no earlier number to another case.
 claim before report.suite_table(shown) {
   every Suite.keep(_, _, _) returned ledger {
-    has_kept_cases(ledger, shown.numbers, shown.cases)
-      and reuses_no_number(ledger, shown.numbers, shown.cases)
+    has_kept_cases(ledger, shown.listing.numbers, shown.listing.cases)
+      and reuses_no_number(ledger, shown.listing.numbers, shown.listing.cases)
   }
 }
 
@@ -84,17 +84,18 @@ claim before report.suite_table(shown) {
     match options.group_by {
       some(name) => any at, setting in shown.plan.settings {
         setting.name == name
-          and is_grouped(shown.plan, at, shown.cases, shown.order)
-          and never_goes_back(at, shown.cases, shown.order)
+          and is_grouped(shown.plan, at, shown.listing.cases, shown.listing.order)
+          and never_goes_back(at, shown.listing.cases, shown.listing.order)
       }
-      none => shown.order == range_list(0, shown.cases.size)
+      none => shown.listing.order == range_list(0, shown.listing.cases.size)
     }
   }
 }
 
 // Without --keep, it's numbered 1, 2, 3 down the page.
 claim before report.suite_table(shown) {
-  Suite.keep called or every line, at in shown.order { shown.numbers[at].value() == line + 1 }
+  Suite.keep called
+    or every line, at in shown.listing.order { shown.listing.numbers[at].value() == line + 1 }
 }
 
 // Grouping comes after the search, so it can't change which cases are found.
@@ -168,7 +169,7 @@ fn refuse_if_empty(suite: Suite) {
   proved require suite.plan.settings.size >= 2
   claim fails == every case: Case { not is_allowed(suite.plan, case) }
 
-  if suite.cases.is_empty() {
+  if suite.listing.cases.is_empty() {
     fail InvalidPlan { message: "every possible case is forbidden" }
   }
 }

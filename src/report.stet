@@ -12,19 +12,27 @@ import ./tables {
 pub type Table = List<List<Text>>
 
 pub fn suite_table(suite: Suite) -> Table {
-  claim result.size == 1 + suite.cases.size
+  claim result.size == 1 + suite.listing.cases.size
   claim result[0] == ["case"] + suite.plan.settings.map(setting => setting.name)
-  claim every line, at in suite.order {
-    shows_case(result[1 + line], suite.plan, suite.numbers[at].value(), suite.cases[at])
+  claim every line, at in suite.listing.order {
+    shows_case(
+      result[1 + line],
+      suite.plan,
+      suite.listing.numbers[at].value(),
+      suite.listing.cases[at],
+    )
   }
 
   var headings: List<Text> = ["case"]
   for setting in suite.plan.settings { headings.push(setting.name) }
 
   var rows: Table = [headings]
-  for at in suite.order {
-    var row: List<Text> = [suite.numbers[at].decimal()]
-    for setting, value in suite.cases[at] { row.push(suite.plan.settings[setting].values[value]) }
+  for at in suite.listing.order {
+    var row: List<Text> = [suite.listing.numbers[at].decimal()]
+    for setting, value in suite.listing.cases[at] {
+      row.push(suite.plan.settings[setting].values[value])
+    }
+
     rows.push(row)
   }
 
@@ -59,7 +67,7 @@ fn add_pair_rows(edit rows: Table, suite: Suite, first: Size, second: Size) {
   require first < second < suite.plan.settings.size
   claim rows == old rows + rows_of_two(suite, first, second)
 
-  index = cases_by_pair(suite.cases, first, second)
+  index = cases_by_pair(suite.listing.cases, first, second)
   one = suite.plan.settings[first]
   other = suite.plan.settings[second]
 
@@ -80,7 +88,7 @@ fn add_pair_rows(edit rows: Table, suite: Suite, first: Size, second: Size) {
         == earlier + range_list(0, y).map(done => pair_row(suite, first, x, second, done))
 
       tested_in = match index.get((x, y)) {
-        some(positions) => list_cases(suite.numbers, positions)
+        some(positions) => list_cases(suite.listing.numbers, positions)
         none => why_untested(
           suite.plan,
           of_value,
@@ -140,7 +148,7 @@ fn untested_values(suite: Suite, setting: Size) -> List<Size> {
   proved require suite.plan.settings.size >= 2
   require setting < suite.plan.settings.size
   claim every value in 0..suite.plan.settings[setting].values.size {
-    result.has(value) == not any case in suite.cases { case[setting] == value }
+    result.has(value) == not any case in suite.listing.cases { case[setting] == value }
   }
 
   // Nobody is told that a value can't be tested if some allowed case has it.
@@ -148,7 +156,7 @@ fn untested_values(suite: Suite, setting: Size) -> List<Size> {
     if is_allowed(suite.plan, case) { not result.has(case[setting]) }
   }
 
-  tested = Set.of(suite.cases.map(case => case[setting]))
+  tested = Set.of(suite.listing.cases.map(case => case[setting]))
   var untested = List<Size>()
   for value in 0..suite.plan.settings[setting].values.size {
     if not tested.has(value) { untested.push(value) }
@@ -168,7 +176,7 @@ pub fn changes(ledger: Ledger, suite: Suite) -> List<Text> {
   }
 
   kept = ledger.fates.size - retired.size
-  added = suite.cases.size - kept
+  added = suite.listing.cases.size - kept
   sizes =
     "Kept {kept.with_commas()}, added {added.with_commas()}, retired {retired.size.with_commas()}."
   dropped + retired + [sizes]
@@ -187,6 +195,6 @@ fn why_retired(ledger: Ledger, at: Size) -> Text? {
 }
 
 pub fn summary(suite: Suite) -> Text {
-  size = suite.cases.size.with_noun("case", "cases")
+  size = suite.listing.cases.size.with_noun("case", "cases")
   "The suite has {size}. The old one had {Set.of(suite.old_cases).size.with_commas()}."
 }

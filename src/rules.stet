@@ -85,10 +85,9 @@ pub spec fn tests_allowed_pairs(plan: Plan, cases: [Case]) -> Bool {
   }
 }
 
-// The old cleanup left one of each different case. The earlier cases that the plan allows count
-// too.
-pub spec fn has_not_grown(old_cases: [Case], earlier_count: Int, cases: [Case]) -> Bool {
-  cases.size <= Set.of(old_cases).size + earlier_count
+// The old cleanup left one of each different case. Only --keep gives a suite any room to grow.
+pub spec fn has_not_grown(old_cases: [Case], room_to_grow: Int, cases: [Case]) -> Bool {
+  cases.size <= Set.of(old_cases).size + room_to_grow
 }
 
 // Returns the first promise that `cases` would break as a replacement for `old_cases`.
@@ -97,20 +96,20 @@ pub fn find_breach(
   plan: Plan,
   old_cases: [Case],
   cases: [Case],
-  earlier_count: Size = 0,
+  room_to_grow: Size = 0,
 ) -> Breach? {
   claim (result is none)
     == (all_can_run(plan, cases)
       and none_is_forbidden(plan, cases)
       and keeps_required(plan, cases)
       and keeps_pairs(plan, old_cases, cases)
-      and has_not_grown(old_cases, earlier_count, cases))
+      and has_not_grown(old_cases, room_to_grow, cases))
 
   if not cases.all(case => can_run(plan, case)) { return :not_runnable }
   if cases.any(case => is_forbidden(plan, case)) { return :forbidden }
   if not plan.required.all(required => cases.has(required)) { return :required_missing }
   if loses_a_pair(plan, old_cases, cases) { return :pair_lost }
-  if cases.size > Set.of(old_cases).size + earlier_count { return :grown }
+  if cases.size > Set.of(old_cases).size + room_to_grow { return :grown }
   none
 }
 

@@ -35,6 +35,6 @@ test "the old suite's duplicates leave no room to grow" {
 }
 
 test "each earlier case that the plan allows makes room for one more" {
-  expect find_breach(three_settings(), four, five, earlier_count: 1) is none
-  expect find_breach(three_settings(), four, five + [[0, 0, 1]], earlier_count: 1) == :grown
+  expect find_breach(three_settings(), four, five, room_to_grow: 1) is none
+  expect find_breach(three_settings(), four, five + [[0, 0, 1]], room_to_grow: 1) == :grown
 }

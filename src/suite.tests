@@ -3,7 +3,7 @@ import ./samples { every_case, forbid, plan_of }
 
 test "duplicates are dropped, and the order is kept" {
   plan = Plan { ..plan_of([2, 2]), forbidden: [forbid([(1, 0)])] }
-  expect Suite.from_old(plan, [[1, 1], [0, 1], [1, 1]]).cases == [[1, 1], [0, 1]]
+  expect Suite.from_old(plan, [[1, 1], [0, 1], [1, 1]]).listing.cases == [[1, 1], [0, 1]]
 }
 
 test "old cases that don't follow the plan are refused" {
@@ -19,11 +19,13 @@ test "added cases are numbered on from the highest earlier one, even if that's r
   var suite = Suite.from_old(plan, old_generator.generate_cases(plan))
   earlier = EarlierSuite.read(plan.settings, "case,s0,s1\n20,gone,v0\n10,v0,v0\n9,v1,v1")
   _ = suite.keep(earlier, SearchOptions { effort: 0, seed: 0 })
-  expect suite.numbers.map(number => number.decimal()) == ["9", "10", "21", "22"]
-  expect suite.cases == [[1, 1], [0, 0], [0, 1], [1, 0]]
+  expect suite.listing.numbers.map(number => number.decimal()) == ["9", "10", "21", "22"]
+  expect suite.listing.cases == [[1, 1], [0, 0], [0, 1], [1, 0]]
 }
 
-fn Suite.listed(self) -> List<Text> { @order.map(at => "{@numbers[at]}: {@cases[at]}") }
+fn Suite.listed(self) -> List<Text> {
+  @listing.order.map(at => "{@listing.numbers[at]}: {@listing.cases[at]}")
+}
 
 test "a grouped suite is numbered down the page" {
   plan = plan_of([2, 2])
@@ -81,10 +83,10 @@ test "the old generator and the search agree with a list of every case" (
   }
 
   var suite = Suite.from_old(plan, old_generator.generate_cases(plan))
-  old_size = suite.cases.size
+  old_size = suite.listing.cases.size
   suite.shrink(SearchOptions { effort: Int(effort), seed })
-  expect spelled_pairs(suite.cases) == spelled_pairs(allowed)
-  expect suite.cases.all(case => allowed.has(case))
-  expect plan.required.all(case => suite.cases.count(each => each == case) == 1)
-  expect suite.cases.size <= old_size
+  expect spelled_pairs(suite.listing.cases) == spelled_pairs(allowed)
+  expect suite.listing.cases.all(case => allowed.has(case))
+  expect plan.required.all(case => suite.listing.cases.count(each => each == case) == 1)
+  expect suite.listing.cases.size <= old_size
 }

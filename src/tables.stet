@@ -32,14 +32,14 @@ pub spec fn rows_of_value(suite: Suite, first: Int, x: Int, second: Int) -> [[[u
 // The pair is value x of the first setting, with value y of the second.
 pub spec fn pair_row(suite: Suite, first: Int, x: Int, second: Int, y: Int) -> [[u8]] {
   plan = suite.plan
-  positions = positions_with(suite.cases, first, x, second, y)
+  positions = positions_with(suite.listing.cases, first, x, second, y)
   [
     setting_name(plan, first),
     value_name(plan, first, x),
     setting_name(plan, second),
     value_name(plan, second, y),
     if positions.size > 0 {
-      case_list(suite.numbers, positions)
+      case_list(suite.listing.numbers, positions)
     } else {
       reason(plan, first, x, second, y)
     },
