@@ -5,7 +5,14 @@
 // out.
 import csv
 
-pub fn csv_line(row: [Text]) -> Text {
+pub fn as_csv(rows: [List<Text>]) -> Text {
+  // Excel needs this mark to read names such as తెలుగు.
+  var text = "\u{feff}"
+  for row in rows { text.add(csv_line(row)) }
+  text
+}
+
+fn csv_line(row: [Text]) -> Text {
   line = fully_marked(row)
   if line.count("'") == row.sum(text => text.count("'")) { return line }
 

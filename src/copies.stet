@@ -5,8 +5,8 @@ import io
 
 pub data LinkToCopy { name: Text }
 
-// Saves these bytes under the first unused name, with suite.csv's permissions. Returns that name.
-pub fn add(folder: Path, contents: [u8]) -> Text {
+// Saves these bytes with the original's permissions, under the first unused name. Returns the name.
+pub fn add(folder: Path, original: Path, contents: [u8]) -> Text {
   var number = 1
   while io.exists("{folder}/{name_for(number)}") { number += 1 }
 
@@ -14,10 +14,8 @@ pub fn add(folder: Path, contents: [u8]) -> Text {
   // so a run that's cut short can only leave a draft.
   draft: Path = "{folder}/.earlier.draft"
   io.remove(draft)
-  io.stage("{folder}/suite.csv", contents, at: draft)
+  io.stage(original, contents, at: draft)
   io.rename_new(draft, "{folder}/{name_for(number)}")
-
-  refuse_links(folder)  // A link that led nowhere may now lead to this copy.
   name_for(number)
 }
 
@@ -28,13 +26,8 @@ fn is_copy(name: Str) -> Bool {
   name == name_for(number)
 }
 
-// A save follows a link, so it would overwrite a copy that someone has linked a table to.
-pub fn refuse_links(folder: Path) {
-  refuse_link(folder, "{folder}/suite.csv")
-  refuse_link(folder, "{folder}/pairs.csv")
-}
-
-fn refuse_link(folder: Path, table: Path) {
+// Fails if the table is a link to one of the folder's copies.
+pub fn refuse_link(folder: Path, table: Path) {
   if file_details.metadata(table, follow: false)?.kind != :link { return }
   for name in io.list_names(folder) {
     if is_copy(name) and io.is_same_file(table, "{folder}/{name}") { fail LinkToCopy { name } }

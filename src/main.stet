@@ -9,6 +9,7 @@ import ./earlier { EarlierSuite, InvalidSuite }
 import ./grouping { is_grouped, never_goes_back }
 import ./ledger { has_kept_cases, reuses_no_number }
 import ./old_generator { GeneratorError }
+import ./out_folder { OutFolder }
 import ./output
 import ./plan { Case, InvalidPlan, Plan }
 import ./report
@@ -126,12 +127,9 @@ claim before Snapshot.replace_if_unchanged(earlier, _, cases, _) {
 fn run(options: Options) {
   plan = Plan.read(io.read(options.plan.path()))
   group_by = options.group_by.map(name => find_setting(plan, name))
-
-  // If two runs both read the suite that they replace, they'd give one number to two cases.
-  var lock: io.Lock? = none
-  if options.keep is not none and options.out is some(folder) {
-    lock = output.lock_if_there(folder.path())
-  }
+  out = options.out.map(
+    folder => OutFolder.new(folder.path(), is_keeping: options.keep is not none)
+  )
 
   earlier = options.keep.map(file => EarlierSuite.read(plan.settings, io.read(file.path())))
   var suite = Suite.from_old(plan, old_generator.generate_cases(plan))
@@ -149,10 +147,10 @@ fn run(options: Options) {
   if group_by is some(setting) { suite.group_by(setting) }
 
   notes = report.warnings(suite) + changes
-  if options.out is some(folder) {
+  if take out is some(folder) {
     // This comes first, since once the kept file is replaced, no later run could report on it.
     output.print_notes(notes)
-    output.save(suite, folder.path(), lock)
+    output.save(suite, folder)
   } else {
     output.print(suite)
     output.print_notes(notes)

@@ -1,6 +1,8 @@
 import csv
+import ./cells { as_csv }
 import ./earlier { EarlierSuite }
 import ./plan { Setting }
+import ./report { Table }
 
 test "only the cells that a spreadsheet would change or run are marked" {
   text = as_csv([["తెలుగు", "10.10", "=1+1", "7", "cases 1, 2"]])
