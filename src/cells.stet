@@ -13,7 +13,8 @@ pub fn as_csv(rows: [List<Text>]) -> Text {
 }
 
 fn csv_line(row: [Text]) -> Text {
-  line = fully_marked(row)
+  // The library only ever adds a `'`. So if the count hasn't changed, no cell has a mark anywhere.
+  line = library_line(row)
   if line.count("'") == row.sum(text => text.count("'")) { return line }
 
   // The library, too, quotes the whole of a row that has a mark.
@@ -23,12 +24,18 @@ fn csv_line(row: [Text]) -> Text {
 fn as_saved(text: Str) -> Text {
   claim result == text or result == "'" + text
 
-  cell = fully_marked(["", text]).cut(',').1 else panic("it has two cells")
+  // The library only marks whole rows, but whether a cell is marked at its front depends on that
+  // cell alone. So it's given a dummy row. The empty cell has no comma, so the text's own cell is
+  // all that follows the first one.
+  cell = library_line(["", text]).cut(',').1 else panic("it has two cells")
+
+  // The text may begin with a `'` of its own. It was marked if the cell begins with one more.
   is_marked = cell.trim_prefix(`"`).skip(0, "'") > text.skip(0, "'")
   if is_marked { "'" + text } else { copy text }
 }
 
-fn fully_marked(row: [Text]) -> Text {
+// The row with all of the library's marks, including those inside its cells.
+fn library_line(row: [Text]) -> Text {
   // With :words, a spreadsheet won't turn version 10.10 into 10.1.
   var writer = csv.Writer.for_people(',', row.map(_ => csv.ColumnFormat.words))
   writer.write_row(row)

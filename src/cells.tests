@@ -1,5 +1,3 @@
-import csv
-import ./cells { as_csv }
 import ./earlier { EarlierSuite }
 import ./plan { Setting }
 import ./report { Table }
@@ -54,7 +52,8 @@ test "every short name that's made of signs reads back exactly" {
   }
 }
 
-// The library's own guard against formulas, which also puts marks inside a cell.
+// The library's own guard against formulas, which also puts marks inside a cell. The tests judge
+// by this, so it has to stay apart from `library_line`.
 fn fully_marked(rows: Table) -> Text {
   var writer = csv.Writer.for_people(',', rows[0].map(_ => csv.ColumnFormat.words))
   for row in rows { writer.write_row(row) }
