@@ -8,6 +8,7 @@ import ./dissolve { SearchOptions }
 import ./earlier { EarlierSuite, InvalidSuite }
 import ./grouping { is_grouped, never_goes_back }
 import ./ledger { has_kept_cases, reuses_no_number }
+import ./messages
 import ./old_generator { GeneratorError }
 import ./out_folder { OutFolder }
 import ./output
@@ -136,27 +137,27 @@ fn run(options: Options) {
   refuse_if_empty(suite)
 
   search = SearchOptions { effort: options.effort, seed: options.seed }
-  var changes = List<Text>()
+  var about_earlier = List<Text>()
   if earlier is some(saved) {
     ledger = suite.keep(saved, search)
-    changes = report.changes(ledger, suite)
+    about_earlier = messages.about_earlier_suite(ledger, suite)
   } else {
     suite.shrink(search)
   }
 
   if group_by is some(setting) { suite.group_by(setting) }
 
-  notes = report.warnings(suite) + changes
+  lines = messages.about_untested_values(suite) + about_earlier
   if take out is some(folder) {
     // This comes first, since once the kept file is replaced, no later run could report on it.
-    output.print_notes(notes)
+    output.print_messages(lines)
     output.save(suite, folder)
   } else {
     output.print(suite)
-    output.print_notes(notes)
+    output.print_messages(lines)
   }
 
-  io.print_error(report.summary(suite))
+  io.print_error(messages.about_sizes(suite))
 }
 
 fn find_setting(plan: Plan, name: Str) -> Size {

@@ -4,6 +4,7 @@ import file_details
 import io
 import ./cells
 import ./copies
+import ./messages
 
 pub type OutFolder { path: Path, lock: io.Lock? = none }
 
@@ -62,7 +63,7 @@ fn snapshot(path: Path) -> Snapshot {
 fn OutFolder.keep_copy(self, contents: [u8]) {
   name = copies.add(@path, suite_path(@path), contents)
   @refuse_links()  // A link that led nowhere may now lead to this copy.
-  io.print_error("The earlier suite is in {name}.")
+  io.print_error(messages.about_copy(name))
 }
 
 // An earlier run's pair table would send testers to the wrong cases, so a notice takes its place

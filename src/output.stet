@@ -1,4 +1,4 @@
-// Prints a suite's two tables, or saves them for a spreadsheet.
+// Prints a suite's two tables, or saves them for a spreadsheet. It also prints the messages.
 import io
 import system
 import unicode
@@ -13,7 +13,7 @@ pub fn print(suite: Suite) {
 }
 
 // Unlike io.print_error, this fails if a line is lost, so no case or value is left out in silence.
-pub fn print_notes(lines: [Text]) {
+pub fn print_messages(lines: [Text]) {
   for line in lines {
     // A name may have a line break, which mustn't pass for the start of another line.
     if Stderr.write("{system.unquoted_line(line)}\n") is :failed(reason) {

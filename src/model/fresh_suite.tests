@@ -4,7 +4,7 @@ import server/scenarios { run_command }
 import ../main { failure, saved_rows, with_plan }
 import ../plan { InvalidPlan, Plan }
 import ./model {
-  Names, allowed_cases, check_keeping_changes_nothing, expected_pair_table, expected_warnings,
+  Names, allowed_cases, check_keeping_changes_nothing, expected_pair_table, lines_about_untested,
   random_plan, saved_cases,
 }
 
@@ -31,9 +31,9 @@ test "the saved tables keep every rule of the client's file" (seed: Int) with sc
     expect saved_rows("pairs.csv") == expected_pair_table(plan, allowed, numbered)
 
     // A value is reported just if no allowed case has it, and just if the suite doesn't.
-    warnings = result.stderr.cut_text("The suite has").0
-    expect warnings == expected_warnings(plan, allowed)
-    expect warnings == expected_warnings(plan, cases)
+    about_untested = result.stderr.cut_text("The suite has").0
+    expect about_untested == lines_about_untested(plan, allowed)
+    expect about_untested == lines_about_untested(plan, cases)
 
     var required = List<Names>()
     for case in plan.required { required.push_unique(case) }

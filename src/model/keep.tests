@@ -5,7 +5,7 @@ import server/scenarios { run_command }
 import ../main { failure, saved_rows, with_earlier }
 import ./model {
   ClientPlan, Names, Numbered, allowed_cases, check_keeping_changes_nothing, expected_pair_table,
-  expected_warnings, has_all, random_earlier, random_plan, saved_cases, shuffled_file,
+  lines_about_untested, has_all, random_earlier, random_plan, saved_cases, shuffled_file,
 }
 
 // The first step.
@@ -74,7 +74,7 @@ fn check_steps(
   expect without_needless(before_last_step, untaken) == cases
 }
 
-fn expected_changes(
+fn lines_about_earlier(
   plan: ClientPlan,
   allowed: [Names],
   earlier: Numbered,
@@ -109,9 +109,11 @@ test "--keep gives what the four steps in NOTES.md do" (seed: Int) with scenario
     expect cases.all((_, case) => allowed.has(case))
     expect saved_rows("pairs.csv") == expected_pair_table(plan, allowed, cases)
     check_steps(plan, allowed, earlier, cases, has_new: columns.size < plan.settings.size)
-    warnings = expected_warnings(plan, allowed)
-    changes = expected_changes(plan, allowed, earlier, cases).join("\n")
-    expect result.stderr.starts_with("{warnings}{changes}\nThe suite has {cases.size} case")
+    about_untested = lines_about_untested(plan, allowed)
+    about_earlier = lines_about_earlier(plan, allowed, earlier, cases).join("\n")
+    expect result.stderr.starts_with(
+      "{about_untested}{about_earlier}\nThe suite has {cases.size} case"
+    )
     check_keeping_changes_nothing()
   })
 }

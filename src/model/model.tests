@@ -126,7 +126,7 @@ pub fn expected_pair_table(
   rows
 }
 
-pub fn expected_warnings(plan: ClientPlan, cases: [Names]) -> Text {
+pub fn lines_about_untested(plan: ClientPlan, cases: [Names]) -> Text {
   var lines = ""
   for name, values in plan.settings {
     for value in values {
