@@ -6,18 +6,7 @@ import ./tables { has_pair, positions_with }
 pub fn cases_by_pair(cases: [Case], first: Size, second: Size) -> Map<(Size, Size), List<Size>> {
   require every case in cases { first < case.size and second < case.size }
 
-  // Each case that's listed tests the pair, and each case that tests the pair is listed.
-  claim every pair, listed in result {
-    every at in listed {
-      at < cases.size and (cases[at][first], cases[at][second]) == pair
-    }
-  }
-
-  claim every at, case in cases {
-    result.get((case[first], case[second])) is some(listed) and listed.has(at)
-  }
-
-  // They're listed once each, in order.
+  // A pair lists just the cases that test it, once each and in order.
   claim every pair: (Size, Size) {
     (result.get(pair) else []) == positions_with(cases, first, pair.0, second, pair.1)
   }
