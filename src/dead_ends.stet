@@ -3,38 +3,38 @@
 //
 // In the worst case that means trying every case. This takes the same shortcuts as the generator's
 // own solver, so that it keeps up on any plan that the generator can work out.
+import ./forbidden_sets { ForbiddenSet, ForbiddenSets, SetId, are_in, avoids_all, extends }
 import ./plan { Case, Choice, Plan }
-import ./rule_tables { RuleTable, RuleTables, TableId, are_in, avoids_all, extends }
 import ./rules { avoids, cannot_be_tested, is_allowed, is_whole, makes_all }
 
-// Whatever value each setting gets, the case has a combination from one of these tables.
-spec fn is_dead_end(plan: Plan, tables: [RuleTable], ids: [TableId]) -> Bool {
+// Whatever value each setting gets, the case has a combination from one of these sets.
+spec fn is_dead_end(plan: Plan, sets: [ForbiddenSet], ids: [SetId]) -> Bool {
   every case: Case {
-    if is_whole(plan, case) { not avoids_all(case, tables, ids) }
+    if is_whole(plan, case) { not avoids_all(case, sets, ids) }
   }
 }
 
 pub type DeadEnds {
   pub readonly plan: Plan,
-  tables: RuleTables,
-  forbidden: List<TableId>,           // The tables of the plan's own combinations.
-  answers: Map<List<TableId>, Bool>,  // For each group so far, whether it's a dead end.
+  sets: ForbiddenSets,
+  plan_ids: List<SetId>,            // The sets of the plan's own combinations.
+  answers: Map<List<SetId>, Bool>,  // For each group so far, whether it's a dead end.
 }
-  claim are_in(@tables.all, @forbidden)
+  claim are_in(@sets.all, @plan_ids)
   claim every case: Case {
-    if avoids(case, @plan.forbidden) { avoids_all(case, @tables.all, @forbidden) }
+    if avoids(case, @plan.forbidden) { avoids_all(case, @sets.all, @plan_ids) }
   }
 
   claim every group, answer in @answers {
-    are_in(@tables.all, group) and if answer { is_dead_end(@plan, @tables.all, group) }
+    are_in(@sets.all, group) and if answer { is_dead_end(@plan, @sets.all, group) }
   }
 
 pub fn DeadEnds.new(plan: Plan) -> DeadEnds {
   claim result.plan == plan
 
-  var tables = RuleTables.new()
-  forbidden = tables.add(plan.forbidden)
-  DeadEnds { plan, tables, forbidden, answers: Map() }
+  var sets = ForbiddenSets.new()
+  plan_ids = sets.add(plan.forbidden)
+  DeadEnds { plan, sets, plan_ids, answers: Map() }
 }
 
 // Whether every case that has both values is forbidden. Only a yes is proved to be right.
@@ -42,8 +42,8 @@ pub fn DeadEnds.rules_out(edit self, one: Choice, other: Choice) -> Bool {
   claim @plan == old @plan
   claim if result { cannot_be_tested(@plan, one, other) }
 
-  after_one = @tables.after_choosing(@forbidden, one)
-  after_both = @tables.after_choosing(after_one, other)
+  after_one = @sets.after_choosing(@plan_ids, one)
+  after_both = @sets.after_choosing(after_one, other)
   @check(after_both)
 }
 
@@ -56,15 +56,15 @@ pub fn DeadEnds.complete(edit self, choices: [Choice]) -> Case? {
     }
   }
 
-  var left = @forbidden
+  var left = @plan_ids
   for choice in choices {
     invariant every case: Case {
       if makes_all(case, choices) and avoids(case, @plan.forbidden) {
-        avoids_all(case, @tables.all, left)
+        avoids_all(case, @sets.all, left)
       }
     }
 
-    left = @tables.after_choosing(left, choice)
+    left = @sets.after_choosing(left, choice)
   }
 
   if @check(left) { return none }
@@ -75,7 +75,7 @@ pub fn DeadEnds.complete(edit self, choices: [Choice]) -> Case? {
       case.push(made.value)
     } else {
       choice = @way_through(left, setting)
-      left = @tables.after_choosing(left, choice)
+      left = @sets.after_choosing(left, choice)
       case.push(choice.value)
     }
   }
@@ -83,28 +83,29 @@ pub fn DeadEnds.complete(edit self, choices: [Choice]) -> Case? {
   case
 }
 
-// The setting's first value that doesn't turn these combinations into a dead end.
-fn DeadEnds.way_through(edit self, forbidden: [TableId], setting: Size) -> Choice {
-  proved require are_in(@tables.all, forbidden)
-  claim @plan == old @plan and extends(@tables.all, old @tables.all)
+// The setting's first value that doesn't turn the sets with these ids into a dead end.
+fn DeadEnds.way_through(edit self, ids: [SetId], setting: Size) -> Choice {
+  proved require are_in(@sets.all, ids)
+  claim @plan == old @plan and extends(@sets.all, old @sets.all)
 
   for value in 0..@plan.settings[setting].values.size {
     choice = Choice { setting, value }
-    left = @tables.after_choosing(forbidden, choice)
+    left = @sets.after_choosing(ids, choice)
     if not @check(left) { return choice }
   }
 
   panic("they weren't a dead end before this setting was chosen")
 }
 
-fn DeadEnds.check(edit self, forbidden: [TableId]) -> Bool {
-  proved require are_in(@tables.all, forbidden)
-  claim @plan == old @plan and extends(@tables.all, old @tables.all)
-  claim if result { is_dead_end(@plan, @tables.all, forbidden) }
+// Whether the sets with these ids are a dead end.
+fn DeadEnds.check(edit self, ids: [SetId]) -> Bool {
+  proved require are_in(@sets.all, ids)
+  claim @plan == old @plan and extends(@sets.all, old @sets.all)
+  claim if result { is_dead_end(@plan, @sets.all, ids) }
 
-  if forbidden.any(id => @tables.all[id].combinations[0].is_empty()) { return true }
+  if ids.any(id => @sets.all[id].is_fully_chosen()) { return true }
 
-  groups = independent_groups(@plan, @tables.all, hard_ones(@plan, @tables.all, forbidden))
+  groups = independent_groups(@plan, @sets.all, hard_ones(@plan, @sets.all, ids))
   for group in groups {
     if @check_group(group) { return true }
   }
@@ -112,76 +113,70 @@ fn DeadEnds.check(edit self, forbidden: [TableId]) -> Bool {
   false
 }
 
-fn DeadEnds.check_group(edit self, group: List<TableId>) -> Bool {
-  proved require are_in(@tables.all, group)
-  claim @plan == old @plan and extends(@tables.all, old @tables.all)
-  claim if result { is_dead_end(@plan, @tables.all, group) }
+fn DeadEnds.check_group(edit self, group: List<SetId>) -> Bool {
+  proved require are_in(@sets.all, group)
+  claim @plan == old @plan and extends(@sets.all, old @sets.all)
+  claim if result { is_dead_end(@plan, @sets.all, group) }
 
   if @answers.get(group) is some(known) { return known }
 
-  answer = @check_each_value(group, tightest_setting(@plan, @tables.all, group))
+  answer = @check_each_value(group, tightest_setting(@plan, @sets.all, group))
   @answers[group] = answer
   answer
 }
 
-fn DeadEnds.check_each_value(edit self, group: [TableId], setting: Size) -> Bool {
-  proved require are_in(@tables.all, group)
-  claim @plan == old @plan and extends(@tables.all, old @tables.all)
-  claim if result { is_dead_end(@plan, @tables.all, group) }
+fn DeadEnds.check_each_value(edit self, group: [SetId], setting: Size) -> Bool {
+  proved require are_in(@sets.all, group)
+  claim @plan == old @plan and extends(@sets.all, old @sets.all)
+  claim if result { is_dead_end(@plan, @sets.all, group) }
 
   for value in 0..@plan.settings[setting].values.size {
     invariant every case: Case {
-      if is_whole(@plan, case) and case[setting] < value {
-        not avoids_all(case, @tables.all, group)
-      }
+      if is_whole(@plan, case) and case[setting] < value { not avoids_all(case, @sets.all, group) }
     }
 
-    left = @tables.after_choosing(group, Choice { setting, value })
+    left = @sets.after_choosing(group, Choice { setting, value })
     if not @check(left) { return false }
   }
 
   true
 }
 
-// Leaves out the tables that are easy to avoid. The rest are sorted, so that a group is recognized
+// Leaves out the sets that are easy to avoid. The rest are sorted, so that a group is recognized
 // however it was reached.
-fn hard_ones(plan: Plan, tables: [RuleTable], forbidden: [TableId]) -> List<TableId> {
-  claim every id in result { forbidden.has(id) }
+fn hard_ones(plan: Plan, sets: [ForbiddenSet], ids: [SetId]) -> List<SetId> {
+  claim every id in result { ids.has(id) }
 
-  tight = tight_settings(plan, tables, forbidden)
-  forbidden.filter(id => tables[id].settings.all(setting => tight[setting])).sorted()
+  tight = tight_settings(plan, sets, ids)
+  ids.filter(id => sets[id].settings.all(setting => tight[setting])).sorted()
 }
 
-// Splits the tables into groups that have no setting in common.
-fn independent_groups(
-  plan: Plan,
-  tables: [RuleTable],
-  forbidden: [TableId],
-) -> List<List<TableId>> {
+// Splits the sets into groups that have no setting in common.
+fn independent_groups(plan: Plan, sets: [ForbiddenSet], ids: [SetId]) -> List<List<SetId>> {
   claim every group in result {
-    every id in group { forbidden.has(id) }
+    every id in group { ids.has(id) }
   }
 
-  labels = group_labels(plan, tables, forbidden)
-  forbidden.group_by(id => labels[tables[id].settings[0]]).values()
+  labels = group_labels(plan, sets, ids)
+  ids.group_by(id => labels[sets[id].settings[0]]).values()
 }
 
 // Whether the combinations name all of each setting's values. If they don't, it can avoid them all.
-fn tight_settings(plan: Plan, tables: [RuleTable], forbidden: [TableId]) -> List<Bool> {
+fn tight_settings(plan: Plan, sets: [ForbiddenSet], ids: [SetId]) -> List<Bool> {
   var is_named = plan.settings.map(setting => List.filled(setting.values.size, false))
-  for id in forbidden {
-    for choice in tables[id].choices { is_named[choice.setting][choice.value] = true }
+  for id in ids {
+    for choice in sets[id].choices { is_named[choice.setting][choice.value] = true }
   }
 
   is_named.map(values => not values.has(false))
 }
 
 // Two settings get the same label if a chain of combinations links them.
-fn group_labels(plan: Plan, tables: [RuleTable], forbidden: [TableId]) -> List<Int> {
+fn group_labels(plan: Plan, sets: [ForbiddenSet], ids: [SetId]) -> List<Int> {
   var labels = List.filled_by(plan.settings.size, setting => setting)
-  for id in forbidden {
-    kept = labels[tables[id].settings[0]]
-    for setting in tables[id].settings {
+  for id in ids {
+    kept = labels[sets[id].settings[0]]
+    for setting in sets[id].settings {
       merged = labels[setting]
       if merged == kept { continue }
       for edit label in labels {
@@ -194,16 +189,16 @@ fn group_labels(plan: Plan, tables: [RuleTable], forbidden: [TableId]) -> List<I
 }
 
 // Of the group's settings, the first that has the fewest values which aren't forbidden alone.
-fn tightest_setting(plan: Plan, tables: [RuleTable], group: [TableId]) -> Size {
+fn tightest_setting(plan: Plan, sets: [ForbiddenSet], group: [SetId]) -> Size {
   var values_left = Map<Size, Int>()
   for id in group {
-    for setting in tables[id].settings {
+    for setting in sets[id].settings {
       edit left = values_left.get_or_insert(setting, plan.settings[setting].values.size)
-      if tables[id].settings.size == 1 { left -= tables[id].combinations.size }
+      if sets[id].settings.size == 1 { left -= sets[id].combinations.size }
     }
   }
 
   tightest = values_left.entry_list().min_by(entry => (entry.value, entry.key))
-    else panic("a group has a table, and that has a setting")
+    else panic("a group has a set, and that has a setting")
   tightest.key
 }

@@ -2,6 +2,9 @@
 //
 // A client who ties each country to its currencies has to forbid all of the other currencies, which
 // takes thousands of combinations. Here, those that name the same settings take one lookup.
+//
+// The search asks this for every case that it tries. A tree can't say whether the open settings can
+// still be filled in, so dead_ends.stet uses ForbiddenSets instead.
 import ./plan { Choice, Combination }
 
 // Each step down the tree is one choice. A combination is kept where its path ends.

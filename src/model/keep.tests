@@ -5,7 +5,7 @@ import server/scenarios { run_command }
 import ../main { failure, saved_rows, with_earlier }
 import ./model {
   ClientPlan, Names, Numbered, allowed_cases, check_keeping_changes_nothing, expected_pair_table,
-  lines_about_untested, has_all, random_earlier, random_plan, saved_cases, shuffled_file,
+  has_all, lines_about_untested, random_earlier, random_plan, saved_cases, shuffled_file,
 }
 
 // The first step.
