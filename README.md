@@ -119,7 +119,7 @@ above all those in FILE.
 
 ## What's proved, checked and tested
 **Checked on every run.** If one of these doesn't hold, the program stops before it prints or saves
-a suite. It's proved that the check can't be skipped, and lets no bad suite through (src/rules.stet,
+a suite. It's proved that the check can't be skipped, and lets no bad suite through (src/promises.stet,
 src/coverage.stet, src/suite.stet, src/ledger.stet).
 - Every pair that the old suite tested is still tested.
 - No case has a forbidden combination.

@@ -1,7 +1,7 @@
 // Checks that the old generator did its job: each pair is either tested, or shown to be forbidden.
 import ./dead_ends { DeadEnds }
 import ./plan { Case, Choice, Plan }
-import ./rules { is_allowed, tests_allowed_pairs, tests_allowed_pairs_of }
+import ./promises { is_allowed, tests_allowed_pairs, tests_allowed_pairs_of }
 
 pub fn misses_a_pair(plan: Plan, cases: [Case]) -> Bool {
   claim result or tests_allowed_pairs(plan, cases)

@@ -5,7 +5,7 @@
 // own solver, so that it keeps up on any plan that the generator can work out.
 import ./forbidden_sets { ForbiddenSet, ForbiddenSets, SetId, are_in, avoids_all, extends }
 import ./plan { Case, Choice, Plan }
-import ./rules { avoids, cannot_be_tested, is_allowed, is_whole, makes_all }
+import ./promises { avoids, cannot_be_tested, is_allowed, is_whole, makes_all }
 
 // Whatever value each setting gets, the case has a combination from one of these sets.
 spec fn is_dead_end(plan: Plan, sets: [ForbiddenSet], ids: [SetId]) -> Bool {

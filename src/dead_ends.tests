@@ -20,7 +20,7 @@ fn all_different(settings: [Size], value_count: Size) -> List<Combination> {
   forbidden
 }
 
-// Returns a plan and its allowed cases. Many of its pairs are only ruled out several rules away.
+// Returns a plan and its allowed cases. Many pairs are only ruled out by several combinations.
 fn tangled_plan(edit rng: random.Rng) -> (Plan, List<Case>) {
   counts = List.filled_by(6, _ => Size(1 + (1 + rng.below(4)) / 2))
   var plan = plan_of(counts), allowed = every_case(counts)
@@ -68,7 +68,7 @@ test "some choices are completed to the first allowed case that makes them" (see
   }
 }
 
-test "a pair is ruled out at the end of a long chain of rules" {
+test "a pair is ruled out at the end of a long chain of forbidden combinations" {
   // Each setting has to differ from the next.
   var plan = plan_of(List.filled(60, Size(2)))
   for setting in 0..59 {

@@ -7,7 +7,7 @@
 // whose answers are proved. The search only asks if the choices have a whole combination, so it
 // uses a ForbiddenTree, which looks that up without building anything.
 import ./plan { Case, Choice, Combination }
-import ./rules { avoids, makes_choice }
+import ./promises { avoids, makes_choice }
 
 pub type SetId = Size
 

@@ -10,8 +10,8 @@ fn choices_of(picks: Picks) -> List<Choice> {
   choices
 }
 
-test "the tree finds what trying each combination would" (bans: List<Picks>, picks: Picks) {
-  forbidden = bans.map(ban => choices_of(ban))
+test "the tree finds what trying each combination would" (combinations: List<Picks>, picks: Picks) {
+  forbidden = combinations.map(each => choices_of(each))
   var tree = ForbiddenTree.new()
   for combination in forbidden { tree.add(combination, combination) }
 

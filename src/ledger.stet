@@ -5,7 +5,7 @@ import ./dead_ends { DeadEnds }
 import ./earlier { EarlierCase, EarlierSuite }
 import ./listing { Listing }
 import ./plan { Case, Choice, Plan, has_distinct_names }
-import ./rules { can_run, is_allowed, is_forbidden, makes_all }
+import ./promises { can_run, is_allowed, is_forbidden, makes_all }
 
 pub type Fate = kept(Case) | unknown_value(setting: Size) | forbidden | not_needed(Case)
 

@@ -13,8 +13,8 @@ import ./old_generator { GeneratorError }
 import ./out_folder { OutFolder }
 import ./output
 import ./plan { Case, InvalidPlan, Plan }
+import ./promises { Breach, is_allowed }
 import ./report
-import ./rules { Breach, is_allowed }
 import ./suite { Suite }
 
 // Makes a small suite of test cases that covers every allowed pair of settings.

@@ -1,7 +1,7 @@
 // The lines that a run writes to standard error, apart from its errors.
 import ./ledger { Ledger }
 import ./plan { Case }
-import ./rules { is_allowed }
+import ./promises { is_allowed }
 import ./suite { Suite }
 
 // A line for each value that the suite doesn't test.

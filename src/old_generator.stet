@@ -5,7 +5,7 @@ import tasks
 import ./plan { Case, Combination, Plan }
 
 pub port OldGenerator {
-  // Nothing bounds how long tangled rules take to work out, so there's no time limit.
+  // Nothing bounds how long a tangled plan takes to work out, so there's no time limit.
   generate(value_counts: [Size], forbidden: [Combination], required: [Case]) readonly within forever
     -> ok(List<Case>) | failed(glue.LibraryError)
 }

@@ -33,7 +33,7 @@ pub fn Placer.new(plan: Plan) -> Placer {
   Placer { forbidden_with, last_asked: plan.settings.map(_ => OpenValues {}) }
 }
 
-// Returns an allowed case with the pair in it. Where the rules need other settings to follow, as
+// Returns an allowed case with the pair in it. Where the plan needs other settings to follow, as
 // when a browser runs on only one system, they're changed too, unless they're pinned.
 // None means that no way was found.
 pub fn Placer.with_pair(edit self, allowed: Case, pins: Pins, pair: Pair, edit rng: Rng) -> Case? {
@@ -92,7 +92,7 @@ fn ways_out(
   ways
 }
 
-// The lists are reused, since under tangled rules the choices change all the time.
+// The lists are reused, since in a tangled plan the choices change all the time.
 fn OpenValues.update(edit self, trees: [ForbiddenTree], made: [Choice]) {
   @made.clear()
   @made.extend(made)

@@ -1,5 +1,5 @@
 import ./pairs { pair_in }
-import ./rules { is_forbidden }
+import ./promises { is_forbidden }
 import ./samples { every_case, forbid, plan_of }
 
 fn placed(forbidden: List<Combination>, seed: Int, pinned: Size? = none) -> Case? {
@@ -9,9 +9,9 @@ fn placed(forbidden: List<Combination>, seed: Int, pinned: Size? = none) -> Case
   placer.with_pair([0, 0, 0, 0], pins, pair_in([1, 1], 0, 1), edit rng)
 }
 
-test "with no rule in the way, only the pair changes" { expect placed([], 0) == [1, 1, 0, 0] }
+test "with nothing forbidden, only the pair changes" { expect placed([], 0) == [1, 1, 0, 0] }
 
-test "settings that depend on the pair follow it, down a chain of rules" (seed: Int) {
+test "settings that depend on the pair follow it, down a chain of combinations" (seed: Int) {
   chain = [forbid([(0, 1), (2, 0)]), forbid([(1, 1), (2, 1)]), forbid([(2, 2), (3, 0)])]
   expect placed(copy chain, seed) == [1, 1, 2, 1]
 }

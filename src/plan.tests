@@ -4,7 +4,7 @@ import ./samples { forbid }
 
 const two_settings = `"settings": {"browser": ["Edge", "Safari"], "account": ["guest", "admin"]}`
 
-fn plan_with(rules: Str) -> Text { "\{{two_settings}, {rules}}" }
+fn plan_with(fields: Str) -> Text { "\{{two_settings}, {fields}}" }
 
 // Returns why a plan is refused, or none if it's accepted.
 fn refusal(source: Str) -> Text? {
@@ -28,7 +28,7 @@ test "names become positions, in whatever order they're written" {
   }
 }
 
-test "every rule and every required case is kept, even one that's repeated" {
+test "every combination and required case is kept, even one that's repeated" {
   source = plan_with(
     `"forbidden": [{"browser": "Safari", "account": "admin"}, {"account": "admin"},`
       + `{"account": "admin"}],`
@@ -41,7 +41,7 @@ test "every rule and every required case is kept, even one that's repeated" {
   expect plan.required == [[1, 0], [0, 0], [1, 0]]
 }
 
-test "a plan needs no rules" { expect refusal("\{{two_settings}}") is none }
+test "a plan needs only its settings" { expect refusal("\{{two_settings}}") is none }
 
 test "settings that can't be paired are refused" {
   expect refusal(`{"settings": {"a": ["x"]}}`) == "it takes two settings to make a pair"
@@ -61,13 +61,13 @@ test "a slip in a forbidden combination is refused, and not ignored" {
 }
 
 test "a misspelled or repeated name is refused" {
-  rules = each(
+  fields = each(
     `"forbiden": [{"browser": "Edge"}]`,
     `"forbidden": [{"browser": "Edge"}], "forbidden": []`,
     `"forbidden": [{"browser": "Edge", "browser": "Safari"}]`,
   )
 
-  expect refusal(plan_with(rules)) is not none
+  expect refusal(plan_with(fields)) is not none
 }
 
 test "a required case has to be whole and allowed" {

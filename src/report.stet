@@ -2,7 +2,7 @@
 import ./case_number { CaseNumber }
 import ./pair_index { cases_by_pair }
 import ./plan { Case, Choice, Combination, Plan }
-import ./rules { cannot_be_tested }
+import ./promises { cannot_be_tested }
 import ./suite { Suite }
 import ./tables {
   case_list, pair_row, pair_rows, reason, rows_of_setting, rows_of_two, rows_of_value, shows_case,

@@ -8,7 +8,7 @@ fn untested_rows(forbidden: List<Combination>) -> List<Text> {
 }
 
 test "a pair that isn't tested says why" {
-  // No rule names s0=v0 with s1=v0, but together they leave s2 no value.
+  // No combination names s0=v0 with s1=v0, but together they leave s2 no value.
   expect untested_rows([forbid([(0, 0), (2, 0)]), forbid([(2, 1), (1, 0)])]) == [
     "s0 v0 s1 v0 none: every case with it is forbidden",
     "s0 v0 s2 v0 none: forbidden",

@@ -1,7 +1,7 @@
 // Plans for the other tests.
 import ./plan { Case, Choice, Combination, Plan, Setting }
 
-// A plan with no rules, whose settings have these numbers of values.
+// A plan with nothing forbidden or required, whose settings have these numbers of values.
 pub fn plan_of(value_counts: [Size]) -> Plan {
   settings = List.filled_by(value_counts.size, at => Setting {
     name: "s{at}",

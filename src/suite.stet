@@ -7,7 +7,7 @@ import ./keeping
 import ./ledger { Ledger, has_earlier_first, has_kept_cases, reuses_no_number }
 import ./listing { Listing }
 import ./plan { Case, Plan, has_distinct_names }
-import ./rules
+import ./promises
 
 pub type Suite {
   pub readonly plan: Plan,
@@ -17,13 +17,13 @@ pub type Suite {
   // How many more cases it may have than the old suite: one for each earlier case that's allowed.
   pub readonly room_to_grow: Size,
 }
-  claim rules.all_can_run(@plan, @listing.cases)
-  claim rules.none_is_forbidden(@plan, @listing.cases)
-  claim rules.keeps_required(@plan, @listing.cases)
-  claim rules.keeps_pairs(@plan, @old_cases, @listing.cases)
-  claim rules.has_not_grown(@old_cases, @room_to_grow, @listing.cases)
-  claim rules.tests_allowed_pairs(@plan, @old_cases)
-  claim rules.tests_allowed_pairs(@plan, @listing.cases)
+  claim promises.all_can_run(@plan, @listing.cases)
+  claim promises.none_is_forbidden(@plan, @listing.cases)
+  claim promises.keeps_required(@plan, @listing.cases)
+  claim promises.keeps_pairs(@plan, @old_cases, @listing.cases)
+  claim promises.has_not_grown(@old_cases, @room_to_grow, @listing.cases)
+  claim promises.tests_allowed_pairs(@plan, @old_cases)
+  claim promises.tests_allowed_pairs(@plan, @listing.cases)
 
 // Starts from the old generator's cases, with one of each. Fails if they don't follow the plan.
 pub fn Suite.from_old(plan: Plan, old_cases: List<Case>) -> Suite {
@@ -34,8 +34,8 @@ pub fn Suite.from_old(plan: Plan, old_cases: List<Case>) -> Suite {
   }
 
   cases = Set.of(old_cases).into_list()
-  if rules.find_breach(plan, old_cases, cases) is some(breach) { fail breach }
-  if coverage.misses_a_pair(plan, old_cases) { fail rules.Breach.pair_missed }
+  if promises.find_breach(plan, old_cases, cases) is some(breach) { fail breach }
+  if coverage.misses_a_pair(plan, old_cases) { fail promises.Breach.pair_missed }
 
   Suite { plan, old_cases, listing: Listing.numbered_from_one(cases), room_to_grow: 0 }
 }
@@ -74,7 +74,7 @@ pub fn Suite.group_by(edit self, setting: Size) {
 }
 
 fn Suite.replace_listing(edit self, take listing: Listing, room_to_grow: Size) {
-  if rules.find_breach(@plan, @old_cases, listing.cases, room_to_grow) is some(breach) {
+  if promises.find_breach(@plan, @old_cases, listing.cases, room_to_grow) is some(breach) {
     panic("the search has a bug: {breach.message}")
   }
 

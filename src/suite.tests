@@ -60,14 +60,14 @@ fn spelled_pairs(cases: [Case]) -> Set<Text> {
 
 test "the old generator and the search agree with a list of every case" (
   last_values: [Position; 4],
-  bans: List<Picks>,
+  combinations: List<Picks>,
   wanted: List<u8>,
   effort: u8,
   seed: Int,
 ) {
   counts: List<Size> = last_values.map(last => last + 1)
   var plan = plan_of(counts), allowed = every_case(counts)
-  for picks in bans {
+  for picks in combinations {
     var choices = List<(Size, Size)>()
     for setting, pick in picks {
       if pick is some(value) { choices.push((setting, value % counts[setting])) }

@@ -49,7 +49,7 @@ test "a plan that allows no case is refused" with scenarios {
   })
 }
 
-test "a plan is refused if its rules together allow no case" with scenarios {
+test "a plan is refused if its forbidden combinations together allow no case" with scenarios {
   // No two of the three settings may be the same, and there are only two values.
   plan = """
     \{

@@ -33,7 +33,7 @@ test "--out makes its folder for a suite that's kept from elsewhere" with scenar
   })
 }
 
-test "nothing is saved if the old generator fails, or breaks the client's rules" with scenarios {
+test "nothing is saved if the old generator fails, or gives a forbidden case" with scenarios {
   with_plan(small_plan, () => {
     OldGenerator.generate.answer_next(:failed(glue.LibraryError { message: "MemoryError" }))
     expect run_command("plan.json --out out") == failure(3, "the old generator failed: MemoryError")

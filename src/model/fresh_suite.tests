@@ -8,7 +8,7 @@ import ./model {
   random_plan, saved_cases,
 }
 
-test "the saved tables keep every rule of the client's file" (seed: Int) with scenarios {
+test "the saved tables keep every promise, for any plan" (seed: Int) with scenarios {
   var plan = random_plan(seed, padded: "on ")
   if plan.settings.any((_, values) => values.has("on") and values.has("on ")) {
     expect Plan.read(json.encode(plan)) fails InvalidPlan { .. }
