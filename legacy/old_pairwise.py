@@ -22,14 +22,14 @@ def make_suite(settings, forbidden=(), required=()):
 def generate_cases(settings, forbidden=(), required=()):
     """Returns the required cases, and then cases that cover every allowed pair."""
     solver = _Solver(settings)
-    tables = solver.tables_of(frozenset(combination.items()) for combination in forbidden)
+    sets = solver.sets_of(frozenset(combination.items()) for combination in forbidden)
     cases = [dict(case) for case in required]
     covered = set()
     for first, second in _all_pairs(settings):
         if (first, second) in covered:
             continue
 
-        left = solver.after_choosing(solver.after_choosing(tables, first), second)
+        left = solver.after_choosing(solver.after_choosing(sets, first), second)
         if solver.can_avoid(left):
             choices = _fill_in([first, second], settings, left, covered, solver)
             covered.update(itertools.permutations(choices, 2))
@@ -50,7 +50,7 @@ def _all_pairs(settings):
             yield (first, first_value), (second, second_value)
 
 
-def _fill_in(pair, settings, tables, covered, solver):
+def _fill_in(pair, settings, sets, covered, solver):
     """Gives each other setting the allowed value that covers the most new pairs."""
     choices = list(pair)
     for setting, values in settings.items():
@@ -60,19 +60,19 @@ def _fill_in(pair, settings, tables, covered, solver):
         options = [(setting, value) for value in values]
         options.sort(key=lambda option: sum((made, option) in covered for made in choices))
         choice = next(
-            each for each in options if solver.can_avoid(solver.after_choosing(tables, each))
+            each for each in options if solver.can_avoid(solver.after_choosing(sets, each))
         )
-        tables = solver.after_choosing(tables, choice)
+        sets = solver.after_choosing(sets, choice)
         choices.append(choice)
 
     return choices
 
 
-def _independent_groups(tables):
-    """Splits tables into groups that have no setting in common."""
+def _independent_groups(sets):
+    """Splits sets into groups that have no setting in common."""
     groups = []
-    for table in tables:
-        names, members = set(table.settings), [table]
+    for each in sets:
+        names, members = set(each.settings), [each]
         for group in [group for group in groups if group[0] & names]:
             groups.remove(group)
             names |= group[0]
@@ -82,17 +82,17 @@ def _independent_groups(tables):
     return [frozenset(members) for _, members in groups]
 
 
-class _Table:
-    """Rules that all name the same settings. It takes thousands to tie one setting to another."""
+class _ForbiddenSet:
+    """Forbidden combinations of the same settings. It takes thousands to tie one to another."""
 
-    def __init__(self, rules):
-        self.rules = rules
-        self.choices = frozenset().union(*rules)
+    def __init__(self, combinations):
+        self.combinations = combinations
+        self.choices = frozenset().union(*combinations)
         self.settings = frozenset(setting for setting, _ in self.choices)
 
 
 class _Solver:
-    """Finds out whether the open settings can be filled in without breaking a rule."""
+    """Finds out whether the open settings can be filled in with no forbidden combination."""
 
     def __init__(self, settings):
         self.choices = {
@@ -100,68 +100,68 @@ class _Solver:
         }
         self.answers = {}
 
-        # The same rules always give the same table, so each is only gone through once.
-        self._table = functools.cache(_Table)
+        # The same combinations always give the same set, so each is only gone through once.
+        self._set_of = functools.cache(_ForbiddenSet)
         self._split = functools.cache(self._split)
         self._join = functools.cache(self._join)
 
-    def tables_of(self, rules):
+    def sets_of(self, combinations):
         by_settings = collections.defaultdict(list)
-        for rule in rules:
-            by_settings[frozenset(setting for setting, _ in rule)].append(rule)
-        return [self._table(frozenset(alike)) for alike in by_settings.values()]
+        for combination in combinations:
+            by_settings[frozenset(setting for setting, _ in combination)].append(combination)
+        return [self._set_of(frozenset(alike)) for alike in by_settings.values()]
 
-    def after_choosing(self, tables, choice):
-        """What's left of the rules that can still be broken. An empty one has been broken."""
+    def after_choosing(self, sets, choice):
+        """What's left of the combinations that a case could still have. An empty one is in it."""
         setting, _ = choice
         left = {}
-        for table in tables:
-            rest = self._split(table, setting).get(choice) if setting in table.settings else table
+        for each in sets:
+            rest = self._split(each, setting).get(choice) if setting in each.settings else each
             if rest:
                 alike = left.get(rest.settings)
                 left[rest.settings] = self._join(alike, rest) if alike else rest
 
         return left.values()
 
-    def _split(self, table, setting):
-        """For each of the setting's choices, what's left of the table's rules that have it."""
+    def _split(self, forbidden_set, setting):
+        """For each of the setting's choices, what's left of the combinations that have it."""
         choices = frozenset(self.choices[setting])
         rests = collections.defaultdict(list)
-        for rule in table.rules:
-            (choice,) = rule & choices
-            rests[choice].append(rule - {choice})
-        return {choice: self._table(frozenset(rules)) for choice, rules in rests.items()}
+        for combination in forbidden_set.combinations:
+            (choice,) = combination & choices
+            rests[choice].append(combination - {choice})
+        return {choice: self._set_of(frozenset(rest)) for choice, rest in rests.items()}
 
     def _join(self, one, other):
-        return self._table(one.rules | other.rules)
+        return self._set_of(one.combinations | other.combinations)
 
-    def can_avoid(self, tables):
-        if not all(table.settings for table in tables):
+    def can_avoid(self, sets):
+        if not all(each.settings for each in sets):
             return False
 
-        # A setting with a value that no rule names can take that value, which avoids its rules.
-        named = set().union(*(table.choices for table in tables))
+        # A setting with a value that no combination names can avoid them all, by taking that value.
+        named = set().union(*(each.choices for each in sets))
         tight = {
             setting
-            for setting in {setting for table in tables for setting in table.settings}
+            for setting in {setting for each in sets for setting in each.settings}
             if named.issuperset(self.choices[setting])
         }
-        hard = [table for table in tables if table.settings <= tight]
+        hard = [each for each in sets if each.settings <= tight]
         return all(self._can_avoid_group(group) for group in _independent_groups(hard))
 
-    def _can_avoid_group(self, tables):
-        if tables not in self.answers:
-            alone = set().union(*(table.choices for table in tables if len(table.settings) == 1))
+    def _can_avoid_group(self, sets):
+        if sets not in self.answers:
+            alone = set().union(*(each.choices for each in sets if len(each.settings) == 1))
             options = [
                 [choice for choice in self.choices[setting] if choice not in alone]
-                for setting in {setting for table in tables for setting in table.settings}
+                for setting in {setting for each in sets for setting in each.settings}
             ]
             fewest = min(options, key=len)
-            self.answers[tables] = any(
-                self.can_avoid(self.after_choosing(tables, choice)) for choice in fewest
+            self.answers[sets] = any(
+                self.can_avoid(self.after_choosing(sets, choice)) for choice in fewest
             )
 
-        return self.answers[tables]
+        return self.answers[sets]
 
 
 def main(path):

@@ -18,7 +18,7 @@ def pairs_in(cases):
 
 def allowed_cases(settings, forbidden):
     cases = [dict(zip(settings, values)) for values in itertools.product(*settings.values())]
-    return [case for case in cases if not any(rule.items() <= case.items() for rule in forbidden)]
+    return [case for case in cases if not any(each.items() <= case.items() for each in forbidden)]
 
 
 def greedy_cases(settings, allowed):
@@ -58,7 +58,7 @@ class OldGeneratorTest(unittest.TestCase):
                 self.assertEqual(suite[: len(required)], required)
                 self.assertTrue(all(case in allowed and suite.count(case) == 1 for case in suite))
 
-    def test_tables_of_rules_give_the_same_cases_as_with_no_solver(self):
+    def test_sets_of_combinations_give_the_same_cases_as_with_no_solver(self):
         rng = random.Random(1)
         for _ in range(500):
             settings = {name: range(rng.randint(1, 4)) for name in "abcde"}
