@@ -21,6 +21,10 @@ pub type Placer {
 // The values of a setting that go with some choices. Few do, if it's tied to one of them.
 type OpenValues { made: List<Choice> = [], values: List<Size> = [] }
 
+// A case that a pair is being written into. Its pinned settings, and the choices that have been
+// made so far, can't be changed.
+type Attempt { case: Case, pins: [Bool], made: List<Choice> }
+
 pub fn Placer.new(plan: Plan) -> Placer {
   var forbidden_with = plan.settings.map(setting => setting.values.map(_ => ForbiddenTree.new()))
   for combination in plan.forbidden {
@@ -41,55 +45,63 @@ pub fn Placer.with_pair(edit self, allowed: Case, pins: Pins, pair: Pair, edit r
     if pins[choice.setting] and allowed[choice.setting] != choice.value { return none }
   }
 
-  var case = allowed, made: List<Choice> = [pair.first, pair.second]
-  for choice in made { case[choice.setting] = choice.value }
+  var attempt = Attempt { case: allowed, pins, made: [pair.first, pair.second] }
+  for choice in [pair.first, pair.second] { attempt.case[choice.setting] = choice.value }
 
   // Each setting is chosen at most once, so this ends.
-  while find_forbidden(@forbidden_with, case, made) is some(combination) {
-    ways = ways_out(@forbidden_with, edit @last_asked, combination, made, case, pins)
+  while attempt.find_forbidden(@forbidden_with) is some(combination) {
+    var ways = attempt.ways_out(combination, @forbidden_with, edit @last_asked)
+
+    // Pinned values differ from case to case, so they can't be part of the answers that are kept.
+    if pins.has(true) {
+      ways.retain(way => not attempt.clashes_with_pins(way, @forbidden_with))
+    }
+
     choice = try rng.choice(ways)
-    case[choice.setting] = choice.value
-    made.push(choice)
+    attempt.case[choice.setting] = choice.value
+    attempt.made.push(choice)
   }
 
-  case
+  attempt.case
 }
 
-fn find_forbidden(forbidden_with: Trees, case: [Size], made: [Choice]) -> [Choice]? {
-  for choice in made {
+fn Attempt.find_forbidden(self, forbidden_with: Trees) -> [Choice]? {
+  for choice in @made {
     tree = forbidden_with[choice.setting][choice.value]
-    if tree.find(setting => case[setting]) is some(found) { return found }
+    if tree.find(setting => @case[setting]) is some(found) { return found }
   }
 
   none
 }
 
-// The choices that would break up the combination, and that go with those made or pinned.
-fn ways_out(
+// The choices that would break up the combination, and that go with those made.
+fn Attempt.ways_out(
+  self,
+  combination: [Choice],
   forbidden_with: Trees,
   edit last_asked: [OpenValues],
-  combination: [Choice],
-  made: [Choice],
-  case: [Size],
-  pins: Pins,
 ) -> List<Choice> {
   var ways = List<Choice>()
   for held in combination {
-    if pins[held.setting] or made.has(held) { continue }
+    if @pins[held.setting] or @made.has(held) { continue }
 
     edit open = last_asked[held.setting]
-    if open.made != made { open.update(forbidden_with[held.setting], made) }
+    if open.made != @made { open.update(forbidden_with[held.setting], @made) }
 
     for value in open.values {
       if value != held.value { ways.push(Choice { setting: held.setting, value }) }
     }
   }
 
-  if pins.has(true) {
-    ways.retain(choice => not clashes(forbidden_with, choice, made, case, pins))
-  }
-
   ways
+}
+
+// A forbidden combination may have both pinned values and choices that were made, so this looks at
+// those choices again.
+fn Attempt.clashes_with_pins(self, choice: Choice, forbidden_with: Trees) -> Bool {
+  tree = forbidden_with[choice.setting][choice.value]
+  tree.find(setting => if @pins[setting] { @case[setting] } else { value_in(@made, setting) })
+    is not none
 }
 
 // The lists are reused, since in a tangled plan the choices change all the time.
@@ -100,18 +112,6 @@ fn OpenValues.update(edit self, trees: [ForbiddenTree], made: [Choice]) {
   for value, tree in trees {
     if tree.find(setting => value_in(made, setting)) is none { @values.push(value) }
   }
-}
-
-fn clashes(
-  forbidden_with: Trees,
-  choice: Choice,
-  made: [Choice],
-  case: [Size],
-  pins: Pins,
-) -> Bool {
-  tree = forbidden_with[choice.setting][choice.value]
-  tree.find(setting => if pins[setting] { case[setting] } else { value_in(made, setting) })
-    is not none
 }
 
 fn value_in(made: [Choice], setting: Size) -> Size? {
