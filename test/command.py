@@ -11,7 +11,6 @@ import random
 import re
 import shutil
 import stat
-import subprocess
 import sys
 import unittest
 
@@ -19,6 +18,8 @@ PROJECT = pathlib.Path(__file__).resolve().parent.parent
 sys.dont_write_bytecode = True
 sys.path.insert(0, str(PROJECT / "legacy"))
 import old_pairwise
+from plans import numbered_settings
+from program import run, save
 
 
 def read_rows(path):
@@ -38,21 +39,15 @@ def where_tested(numbered_cases):
     return numbers
 
 
-def random_plan(value_counts, rule_count):
+def random_plan(value_counts, forbidden_count):
     rng = random.Random(1)
-    settings = {f"s{at}": [f"v{n}" for n in range(count)] for at, count in enumerate(value_counts)}
+    settings = numbered_settings(value_counts)
     forbidden = [
         {name: rng.choice(settings[name][1:]) for name in rng.sample(list(settings), rng.randint(2, 3))}
-        for _ in range(rule_count)
+        for _ in range(forbidden_count)
     ]
     required = [{name: values[0] for name, values in settings.items()}]
     return {"settings": settings, "forbidden": forbidden, "required": required}
-
-
-def save(plan):
-    pathlib.Path("plan.json").write_text(json.dumps(plan))
-    command = [os.environ["PROGRAM"], "plan.json", "--out", "out"]
-    return subprocess.run(command, capture_output=True, text=True)
 
 
 class CommandTest(unittest.TestCase):
@@ -60,18 +55,21 @@ class CommandTest(unittest.TestCase):
         shutil.rmtree("out", ignore_errors=True)
 
     def shrink(self, plan):
-        """Checks every rule of NOTES.md, and returns the sizes of the old suite and the new."""
+        """Saves a fresh suite, and returns the sizes of the old suite and the new.
+
+        It checks the suite's numbers, required cases, size and pairs, the pair table and standard
+        error. The plan mustn't have a value that no case can have.
+        """
         suite = pathlib.Path("out/suite.csv")
         held = suite.read_bytes() if suite.exists() else None
-        run = save(plan)
-        self.assertEqual((run.returncode, run.stdout), (0, ""), run.stderr)
+        stderr = save(plan)
 
         settings, old = plan["settings"], old_pairwise.make_suite(**plan)
         rows = read_rows("out/suite.csv")
         cases = [dict(zip(settings, row[1:], strict=True)) for row in rows]
         self.assertEqual([int(row[0]) for row in rows], list(range(1, len(rows) + 1)))
         copied = "" if held in [None, suite.read_bytes()] else "The earlier suite is in earlier-1.csv.\n"
-        self.assertEqual(run.stderr, f"{copied}The suite has {len(cases):,} cases. The old one had {len(old):,}.\n")
+        self.assertEqual(stderr, f"{copied}The suite has {len(cases):,} cases. The old one had {len(old):,}.\n")
 
         self.assertEqual(cases[: len(plan["required"])], plan["required"])
         self.assertLessEqual(len(cases), len(old))
@@ -81,13 +79,10 @@ class CommandTest(unittest.TestCase):
     def keep(self, plan, earlier_settings):
         """Keeps the saved suite in place, and returns how many cases were added and retired."""
         earlier = saved_cases(earlier_settings)
-        pathlib.Path("plan.json").write_text(json.dumps(plan))
-        command = [os.environ["PROGRAM"], "plan.json", "--keep", "out/suite.csv", "--out", "out"]
-        run = subprocess.run(command, capture_output=True, text=True)
-        self.assertEqual((run.returncode, run.stdout), (0, ""), run.stderr)
+        stderr = save(plan, "--keep", "out/suite.csv")
 
         cases = saved_cases(plan["settings"])
-        retired = [int(number) for number in re.findall(r"Case (\d+) is retired", run.stderr)]
+        retired = [int(number) for number in re.findall(r"Case (\d+) is retired", stderr)]
         self.assertEqual(retired, sorted(earlier.keys() - cases.keys()))
         for number, case in cases.items():
             self.assertTrue(number > max(earlier) or earlier[number].items() <= case.items())
@@ -100,7 +95,7 @@ class CommandTest(unittest.TestCase):
         self.assertEqual(tested.keys(), where_tested(enumerate(old)).keys())
         for case in cases.values():
             self.assertTrue(all(value in settings[name] for name, value in case.items()))
-            self.assertFalse(any(rule.items() <= case.items() for rule in plan["forbidden"]))
+            self.assertFalse(any(each.items() <= case.items() for each in plan["forbidden"]))
 
         table = read_rows("out/pairs.csv")
         listed = {
@@ -161,7 +156,7 @@ class CommandTest(unittest.TestCase):
                 (out / "suite.csv").write_bytes(b"caf\xe9\0\r")
                 (out / "suite.csv").chmod(mode)
 
-                self.assertEqual(save(random_plan([2, 2], 0)).returncode, 0)
+                save(random_plan([2, 2], 0))
                 self.assertEqual((out / "earlier-3.csv").read_bytes(), b"caf\xe9\0\r")
                 self.assertEqual((out / "earlier-3.csv").lstat().st_mode, stat.S_IFREG | mode)
 
@@ -176,7 +171,7 @@ class CommandTest(unittest.TestCase):
                 (out / name).symlink_to("earlier-1.csv")
 
                 before = {path: path.read_bytes() for path in out.iterdir()}
-                self.assertEqual(save(random_plan([3, 3], 0)).returncode, 2)
+                save(random_plan([3, 3], 0), exit_code=2)
                 self.assertEqual({path: path.read_bytes() for path in out.iterdir()}, before)
 
     def test_the_new_copy_is_not_overwritten_through_a_link(self):
@@ -184,13 +179,13 @@ class CommandTest(unittest.TestCase):
         held = pathlib.Path("out/suite.csv").read_bytes()
         os.remove("out/pairs.csv")
         os.symlink("earlier-1.csv", "out/pairs.csv")
-        self.assertEqual(save(random_plan([3, 3], 0)).returncode, 2)
+        save(random_plan([3, 3], 0), exit_code=2)
         self.assertEqual(pathlib.Path("out/earlier-1.csv").read_bytes(), held)
 
     def test_a_suite_that_is_a_pipe_is_refused(self):
         os.mkdir("out")
         os.mkfifo("out/suite.csv")
-        self.assertEqual(save(random_plan([2, 2], 0)).returncode, 2)
+        save(random_plan([2, 2], 0), exit_code=2)
         self.assertEqual(os.listdir("out"), ["suite.csv"])
 
     def test_a_large_plan_loses_a_quarter_of_its_cases(self):
@@ -217,8 +212,7 @@ class CommandTest(unittest.TestCase):
 
     def test_a_long_suite_is_grouped_and_then_kept_in_other_groups(self):
         def group_by(name, *options):
-            command = [os.environ["PROGRAM"], "--group-by", name, "plan.json", "--out", "out", *options]
-            subprocess.run(command, capture_output=True, check=True)
+            save(plan, "--group-by", name, *options)
             cases = saved_cases(settings)
             groups = itertools.groupby(case[name] for case in cases.values())
             self.assertEqual([value for value, _ in groups], settings[name])
@@ -238,7 +232,7 @@ class CommandTest(unittest.TestCase):
     def test_long_lists_of_values(self):
         self.shrink(random_plan([60, 50, 4, 3], 20))
 
-    def test_pairs_that_are_only_ruled_out_by_many_rules_together(self):
+    def test_pairs_that_are_only_ruled_out_by_many_combinations_together(self):
         # Twenty settings in a row each have to match the next.
         plan = random_plan([3] * 24, 0)
         for at in range(19):
@@ -251,9 +245,10 @@ class CommandTest(unittest.TestCase):
         self.assertEqual(reasons["none: every case with it is forbidden"], (20 * 19 // 2 - 19) * 6)
 
     def test_long_tables_are_printed_as_they_are_saved(self):
-        self.shrink(random_plan([40, 30, 3], 10))
-        run = subprocess.run([os.environ["PROGRAM"], "plan.json"], capture_output=True, text=True, check=True)
-        printed = [[re.split("  +", line) for line in text.splitlines()[1:]] for text in run.stdout.split("\n\n")]
+        plan = random_plan([40, 30, 3], 10)
+        self.shrink(plan)
+        stdout, _ = run(plan)
+        printed = [[re.split("  +", line) for line in text.splitlines()[1:]] for text in stdout.split("\n\n")]
         self.assertEqual(printed, [read_rows("out/suite.csv"), read_rows("out/pairs.csv")])
 
 

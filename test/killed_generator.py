@@ -1,13 +1,16 @@
 #!/usr/bin/env python3
 """Kills the Python process below the built program, $PROGRAM, as a lack of memory might."""
 
-import json
 import os
 import pathlib
 import signal
 import subprocess
+import sys
 import time
 import unittest
+
+sys.dont_write_bytecode = True
+from program import start, write_plan
 
 
 def busy_generator(pid):
@@ -28,11 +31,10 @@ def busy_generator(pid):
 class KilledGeneratorTest(unittest.TestCase):
     def check_fails_cleanly(self, signal_number, *options):
         settings = {f"s{at}": ["on", "off"] for at in range(400)}
-        pathlib.Path("plan.json").write_text(json.dumps({"settings": settings}))
+        write_plan({"settings": settings})
         before = {path: path.is_file() and path.read_bytes() for path in pathlib.Path().rglob("*")}
 
-        command = [os.environ["PROGRAM"], "plan.json", *options]
-        run = subprocess.Popen(command, stdout=subprocess.PIPE, stderr=subprocess.PIPE, text=True)
+        run = start(*options)
         self.addCleanup(run.kill)
         os.kill(busy_generator(run.pid), signal_number)
         stdout, stderr = run.communicate(timeout=60)
