@@ -69,6 +69,8 @@ pub fn Suite.keep(edit self, earlier: EarlierSuite, options: SearchOptions) -> L
 // This only rearranges the cases, so they needn't be checked again.
 pub fn Suite.group_by(edit self, setting: Size) {
   claim identical(self, Suite { ..old self, listing: @listing })
+  claim is_permutation(@listing.cases, old @listing.cases)
+  claim @listing.numbers == old @listing.numbers
 
   @listing.group_by(@plan, setting)
 }
