@@ -1,4 +1,5 @@
 # Notes
+README.md gives the rules that aren't here. There are no open questions.
 
 ## Rules that must always hold
 1. Every pair that the old suite tested is still tested.
@@ -20,55 +21,48 @@
 12. A saved cell is exactly its name or value, with at most one `'` added, at its front.
 13. What a replaced suite.csv held is still in that folder, even if the run is cut short, and no
     copy is ever overwritten.
-14. In a run that succeeds, each value is either in some case or reported as in none, never both. If
-    a value that no case can have can't be reported, the exit code is 2, and nothing is saved.
+14. In a run that succeeds, each value is either in some case or reported as in none, never both.
 
 ## Other rules
-- A pair isn't allowed if every case that has it would be forbidden, even if no rule names it.
-- A plan is refused if a required case is forbidden, or leaves a setting open.
-- An "obvious duplicate" is a case that's the same as an earlier one in every setting.
-- If the old generator misses an allowed pair, the run fails with exit code 3, even with `--keep`.
-- If the old generator's process dies before it answers, the run fails with exit code 3. Stet's
-  runtime logs the crash, with a stack trace, above the line "the old generator failed".
-- A run has no time limit, and shows no progress. A plan takes minutes if its rules are very
-  tangled, as with 150 rules over 40 on/off settings. If 300 settings each depend on the next, the
-  old generator runs out of stack, and the run fails with exit code 3.
+The plan:
 - A plan is refused if it has fewer than two settings, a setting with no values, a value or a name
-  that's repeated or looks like another, an empty forbidden combination, a name that isn't known, or
-  no allowed case.
-- Names have to match exactly, including capitals and spaces.
+  that's repeated or looks like another, an empty forbidden combination, a name that isn't known, a
+  required case that's forbidden or leaves a setting open, or no allowed case.
+- Names have to match exactly, including capitals and spaces. A `--group-by` name that matches no
+  setting is a wrong option. The message gives it, once the plan has been read and before FILE is.
 - Two names look alike if they differ only in spaces at their ends, the width of a gap between
   words, invisible characters or how an accent was typed. A control character counts as a space.
   Letters that only resemble each other, such as Latin and Cyrillic "a", don't count.
-- Without `--keep` or `--group-by`, required cases come first, in the plan's order.
-- A required case that's listed twice appears once, and takes at most one earlier case.
-- The pair table has every pair, in the plan's order. One that can't be tested says why.
-- The sizes of the old and new suites go to standard error. A control character in a name is escaped
-  there, as in `\x0a`, unless it's a tab.
-- `--out` makes its folder, and replaces what's in both files, which keep their permissions. If a
-  run fails or is cut short while it saves, pairs.csv may have just a line that says to run again.
-- If suite.csv is edited between being copied and being replaced, it stays as it was edited, and the
-  exit code is 2. Only an edit in the instant of the replacement itself can't be noticed.
-- A copy is reported as soon as it's made, and stays even if the run then fails. A run that's cut
-  short may leave .earlier.draft, which is removed when the next copy is made.
-- If suite.csv or pairs.csv is a link to a copy, the exit code is 2, and neither table changes.
-- The CSV files are for spreadsheets. They begin with a byte-order mark, and a cell that would be
-  run as a formula or changed as a number, such as `=1+1` or `10.10`, has a `'` before it. A date
-  or a time that's written with letters doesn't, and nor does `₹500`.
+- Without `--keep` or `--group-by`, required cases come first, in the plan's order. With any
+  options, one that's listed twice counts once.
+
+Standard error:
+- After any values that no case can have come dropped columns, then retired cases by number, then
+  the totals and the sizes. A retired case has the first reason that applies, and if several of its
+  values aren't in the plan, the first in the plan's order of settings is named.
+- Those lines, apart from the sizes, are written before anything is saved, so that a save that's cut
+  short can't hide them. If a value that no case can have can't be reported, or another of those
+  lines can't be written, the exit code is 2, and nothing is saved.
+- A control character in a name is escaped there, as in `\x0a`, unless it's a tab.
+
+With `--out`:
+- Both files begin with a byte-order mark.
+- Runs that save in one folder take turns, from before any FILE is read.
+- If a run fails or is cut short while it saves, pairs.csv may have just a line that says to run
+  again. It may also leave .earlier.draft, which is removed when the next copy is made.
+- A copy is reported as soon as it's made, and stays even if the run then fails.
 
 With `--keep FILE`:
+- FILE's byte-order mark is optional, its lines end in LF or CR LF, and a blank line is skipped. Its
+  first column is `case`. The other columns, and the rows, come in any order.
+- A case number is plain digits, of any length, so `007` is case 7. Numbers may have gaps.
 - A heading or a cell that's exactly how a setting's name, or one of that setting's values, is saved
   means that one. Any other is read without each `'` that guards against a formula or a changed
   number, whether it's before the cell or inside it.
-- FILE's byte-order mark is optional, and its lines end in LF or CR LF. Its first column is `case`.
-  The other columns, and the rows, come in any order. FILE may be the one that `--out` replaces.
-- A blank line in FILE is skipped. A row of empty cells is refused, since it has no case number.
-- A FILE that isn't UTF-8 is malformed, so the exit code is 1. The message names the line.
-- A case number is plain digits, of any length, so `007` is case 7. Numbers may have gaps.
-- A column that names no setting is dropped, and a setting with no column is new. FILE is refused if
-  there are both, and for malformed CSV, a wrong first heading, two columns for one setting, a row
-  of the wrong length, or a case number that's repeated or isn't a positive whole number.
-- The suite is what these steps give:
+- FILE is refused if it isn't UTF-8, with a message that names the line. It's also refused for
+  malformed CSV, a wrong first heading, two columns for one setting, a row of the wrong length, or a
+  case number that's repeated or isn't a positive whole number, as in a row of empty cells.
+- The suite is what these four steps give:
   1. An earlier case is retired if one of its values isn't in the plan, or if it's forbidden
      whatever values the new settings take.
   2. Each required case, in the plan's order, takes the lowest-numbered earlier case, not yet taken,
@@ -78,22 +72,5 @@ With `--keep FILE`:
      tests a pair that no other case does.
   4. From the highest number down, an earlier case that no required case took is retired if the
      other remaining cases test all of its pairs.
-- Added cases are numbered on from the highest in FILE, even if that's retired: first the required,
-  in the plan's order, then the rest, sorted by the plan's order of values, first setting first.
-  Both tables list the numbers in rising order. For `--group-by`, see below.
-- After any values that no case can have, standard error gives dropped columns, then retired cases
-  by number, each with the first reason that applies, then the sizes.
-- If several of a case's values aren't in the plan, the first in its order of settings is named.
-- With `--out`, the retired cases are reported before anything is saved, so that a save that's cut
-  short can't hide them. If that report can't be written, the exit code is 2, and nothing is saved.
-- Runs that save in one folder take turns, from before FILE is read.
-
-With `--group-by SETTING`:
-- The groups are in the plan's order of SETTING's values, with nothing between them. Each has its
-  required cases first, in the plan's order, and then the rest, sorted by the plan's order of
-  values, first setting first.
-- The cases are numbered 1, 2, 3 down the page. With `--keep`, earlier cases keep their numbers, and
-  just the added ones are numbered down the page, on from the highest in FILE. The pair table lists
-  the numbers in rising order either way.
-- A SETTING that isn't exactly a setting's name is a wrong option, with exit code 2. The message
-  gives the name, as soon as the plan has been read, and before any FILE is.
+- Without `--group-by`, the added cases that are required are numbered first, in the plan's order,
+  and then the rest, sorted by the plan's order of values, first setting first.

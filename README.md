@@ -120,9 +120,9 @@ unless you change it in FILE too. The same happens if a spreadsheet saves `DEC25
 **A blank column for a new setting retires every case,** since an empty cell isn't one of the
 setting's values. Leave the column out, and the program fills it in.
 
-**A retired number can come back.** Added cases are numbered on from the highest number in FILE, and
-nothing else is remembered. So a number that a past run retired can go to a new case, if it's above
-all those in FILE.
+**A retired number can come back.** Added cases are numbered on from the highest number in FILE,
+even if its case is now retired. Nothing else is remembered, so a number that a past run retired can
+go to a new case, if it's above all those in FILE.
 
 **Two values that differ only by a `'` can be confused.** Past versions also put a `'` inside some
 cells, and saved `admin';--` as `admin';'--`. Their suites can still be kept. But if a setting has
