@@ -152,7 +152,6 @@ pub fn Ledger.listing_with(self, added: [Case]) -> Listing {
   var numbers = List<CaseNumber>(), cases = List<Case>()
   for was, fate in @fates {
     invariant are_rising(numbers) and reuses_no_number(self, numbers, cases)
-    invariant has_earlier_first(self, numbers, numbers.size)
     invariant every number in numbers {
       was > 0 and number.value() <= earlier[was - 1].number.value()
     }

@@ -93,8 +93,8 @@ proof fn nothing_is_lost(cases: [Case], grouped: [Size], fixed_count: Size) {
 
   others = range_list(fixed_count, cases.size)
   range_splits_at(fixed_count, cases.size)
-  permutation_filter(grouped, range_list(0, cases.size), at => at < fixed_count)
-  permutation_filter(grouped, range_list(0, cases.size), at => at >= fixed_count)
+  permutation_filter(grouped, range_list(0, cases.size), at => at < fixed_count)   // The fixed.
+  permutation_filter(grouped, range_list(0, cases.size), at => at >= fixed_count)  // The others.
   permutation_map(grouped.filter(at => at >= fixed_count), others, at => cases[at])
   prove range_list(0, cases.size) == range_list(0, fixed_count) + others
   prove cases == cases[..fixed_count] + others.map(at => cases[at])
